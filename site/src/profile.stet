@@ -1,0 +1,133 @@
+// A column of air, as the readings that describe it. Other files can't write a Profile's fields, so
+// its claims hold whatever the page does.
+
+pub const coldest: Degrees = -120.0
+pub const hottest: Degrees = 60.0
+
+// Weather balloons burst below this height.
+pub const max_height = 40_000
+
+// Each level has its own handles on the chart, and more than this couldn't be told apart.
+pub const max_levels = 200
+
+// Degrees Celsius, in exact tenths, so that a reading never picks up a rounding error.
+pub type Degrees = Decimal(1)
+pub type Temperature = Degrees where coldest <= it <= hottest, "must be from -120 to 60 °C"
+
+// A height is in meters above the ground, and the ground's elevation is in meters above the sea.
+pub type Height = Int where 0 <= it <= max_height
+pub type Elevation = Int where -500 <= it <= 6000
+
+pub table Curve | label: Str {
+  temperature   | "Temperature"
+  dew_point     | "Dew point"
+}
+
+pub data Level { height: Height, temperature: Temperature, dew_point: Temperature }
+
+pub fn Level.value(self, curve: Curve) -> Temperature {
+  match curve {
+    :temperature => @temperature
+    :dew_point => @dew_point
+  }
+}
+
+pub type Profile { pub readonly elevation: Elevation, pub readonly levels: List<Level> }
+  claim 2 <= @levels.size <= max_levels and @levels[0].height == 0
+  // The dew point never exceeds the temperature.
+  claim every level in @levels { level.dew_point <= level.temperature }
+  // The levels are in strict height order.
+  claim every i in 1..@levels.size { @levels[i - 1].height < @levels[i].height }
+
+// Returns none if the levels break any of a Profile's rules.
+pub fn Profile.from_levels(elevation: Elevation, levels: [Level]) -> Profile? {
+  claim if result is some(made) { made.levels == levels and made.elevation == elevation }
+
+  if not (2 <= levels.size <= max_levels) or levels[0].height != 0 { return none }
+  if levels.any(level => level.dew_point > level.temperature) { return none }
+  for i in 1..levels.size {
+    if levels[i - 1].height >= levels[i].height { return none }
+  }
+
+  Profile { elevation, levels }
+}
+
+pub fn Profile.surface(self) -> Level { @levels[0] }
+
+pub fn Profile.highest(self) -> Level { @levels[@levels.size - 1] }
+
+// Air that's cooled past its dew point takes the dew point down with it. A dew point that's raised
+// stops at the temperature.
+pub fn Profile.set(edit self, index: Size, curve: Curve, value: Temperature) {
+  require index < @levels.size
+  spec was = old @levels[index]
+  claim @levels.size == old @levels.size and @elevation == old @elevation
+  claim every i in 0..@levels.size { i == index or @levels[i] == old @levels[i] }
+  claim @levels[index] == match curve {
+    :temperature => Level { ..was, temperature: value, dew_point: min(was.dew_point, value) }
+    :dew_point => Level { ..was, dew_point: min(was.temperature, value) }
+  }
+
+  edit level = @levels[index]
+  match curve {
+    :temperature => level.temperature = value
+    :dew_point => level.dew_point = value
+  }
+
+  if level.dew_point > level.temperature { level.dew_point = level.temperature }
+}
+
+// The ground and the highest reading mark the ends of what was measured, so they can't be moved up
+// or down, or removed.
+pub fn Profile.is_inner(self, index: Int) -> Bool { 0 < index < @levels.size - 1 }
+
+// Moves a level toward a height, and stops a meter short of its neighbors.
+pub fn Profile.move(edit self, index: Size, height: Int) {
+  require @is_inner(index)
+  claim @levels.size == old @levels.size
+  claim every i in 0..@levels.size { i == index or @levels[i] == old @levels[i] }
+  claim @levels[index] == Level { ..old @levels[index], height: @levels[index].height }
+  claim if @levels[index - 1].height < height < @levels[index + 1].height {
+    @levels[index].height == height
+  }
+
+  @levels[index].height = height.clamp(@levels[index - 1].height + 1, @levels[index + 1].height - 1)
+}
+
+pub fn Profile.remove(edit self, index: Size) {
+  require @is_inner(index)
+  claim @levels == old @levels[..index] + old @levels[index + 1..]
+
+  _ = @levels.remove(index)
+}
+
+pub fn Profile.has_room_above(self, index: Size) -> Bool {
+  @levels.size < max_levels
+    and index + 1 < @levels.size
+    and @levels[index + 1].height - @levels[index].height >= 2
+}
+
+// Adds a level halfway to the next one up, on the curves as they are.
+pub fn Profile.add_above(edit self, index: Size) {
+  require @has_room_above(index)
+  claim @levels.size == old @levels.size + 1
+  claim @levels[..index + 1] + @levels[index + 2..] == old @levels
+
+  (below, above) = (@levels[index], @levels[index + 1])
+  @levels.insert(index + 1, Level {
+    height: (below.height + above.height) / 2,
+    temperature: halfway(below.temperature, above.temperature),
+    dew_point: halfway(below.dew_point, above.dew_point),
+  })
+}
+
+fn halfway(a: Temperature, b: Temperature) -> Temperature {
+  Degrees.units((a.units + b.units).floor_div(2))
+}
+
+pub fn to_float(degrees: Degrees) -> F64 { F64(degrees.units) / 10.0 }
+
+// Returns the nearest temperature that a reading can have.
+pub fn nearest_temperature(degrees: F64) -> Temperature {
+  Degrees.units((degrees * 10.0).round().to_int_clamped(coldest.units, hottest.units))
+}
