@@ -32,6 +32,14 @@ pub fn Level.value(self, curve: Curve) -> Temperature {
   }
 }
 
+// A curve's value at a height between this level and one above it. Curves run straight between
+// readings.
+pub fn Level.toward(self, above: Level, curve: Curve, height: Height) -> F64 {
+  (low, high) = (to_float(@value(curve)), to_float(above.value(curve)))
+  if height == above.height { return high }
+  low + (high - low) * F64(height - @height) / F64(above.height - @height)
+}
+
 pub type Profile { pub readonly elevation: Elevation, pub readonly levels: List<Level> }
   claim 2 <= @levels.size <= max_levels and @levels[0].height == 0
   // The dew point never exceeds the temperature.
@@ -55,6 +63,14 @@ pub fn Profile.from_levels(elevation: Elevation, levels: [Level]) -> Profile? {
 pub fn Profile.surface(self) -> Level { @levels[0] }
 
 pub fn Profile.highest(self) -> Level { @levels[@levels.size - 1] }
+
+// The last level at or below a height, and the first one above it.
+pub fn Profile.levels_around(self, height: Height) -> (Level, Level) {
+  require height < @highest().height
+
+  index = @levels.find_where(level => level.height > height) else panic("the top is higher")
+  (@levels[index - 1], @levels[index])
+}
 
 // Air that's cooled past its dew point takes the dew point down with it. A dew point that's raised
 // stops at the temperature.
