@@ -20,6 +20,11 @@ pub fn Parcel.excess(self) -> F64 { @temperature - @surroundings }
 
 pub fn Parcel.buoyancy(self) -> F64 { air.buoyancy(@temperature, @surroundings) }
 
+// The joules per kilogram that the parcel gains in a step, which are negative if it's cold there.
+pub fn Parcel.energy_to(self, higher: Parcel) -> F64 {
+  (@buoyancy() + higher.buoyancy()) / 2.0 * F64(higher.height - @height)
+}
+
 pub fn Parcel.at_surface(profile: Profile) -> Parcel {
   surface = profile.surface()
   Parcel {

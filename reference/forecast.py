@@ -1,0 +1,79 @@
+"""Works out the samples' figures by a different method from the page's, for its tests to expect.
+
+It climbs a meter at a time, saturates the parcel when its vapor no longer fits, and then balances
+heat against condensation at each step. Run it from the project's top, with no arguments.
+"""
+import math
+import re
+
+G, R, CP, L, PUSH, DEEP = 9.80665, 287.04, 1005.7, 2.501e6, 12.5, 3000
+
+
+def capacity(kelvin, pressure):
+    vapor = 6.112 * math.exp(17.67 * (kelvin - 273.15) / (kelvin - 29.65))
+    return 0.622 * vapor / (pressure - vapor)
+
+
+def climb(elevation, rows):
+    """Yields the height, the buoyancy and whether the parcel is cloudy, for each meter."""
+    pressure = 1013.25 * (1 - 0.0065 * elevation / 288.15) ** 5.25588
+    parcel = rows[0][1] + 273.15
+    water = capacity(rows[0][2] + 273.15, pressure)
+    for (low, below, _), (high, above, _) in zip(rows, rows[1:]):
+        for height in range(low + 1, high + 1):
+            air = 273.15 + below + (above - below) * (height - low) / (high - low)
+            drop = G / (R * air)
+            pressure *= 1 - drop
+            parcel *= 1 - drop * R / CP
+            fits = capacity(parcel, pressure)
+            is_cloudy = water > fits
+            if is_cloudy:
+                slope = (capacity(parcel + 0.001, pressure) - fits) / 0.001
+                condensed = (water - fits) / (1 + slope * L / CP)
+                parcel += condensed * L / CP
+                water -= condensed
+            yield height, G * (parcel - air) / air, is_cloudy
+
+
+def fate(elevation, rows):
+    energy, base, top = PUSH, None, None
+    for height, buoyancy, is_cloudy in climb(elevation, rows):
+        if is_cloudy:
+            base = base or height
+            top = height if buoyancy > 0 else top
+        energy += buoyancy if is_cloudy else min(buoyancy, 0)
+        if energy <= 0:
+            break
+    else:
+        if buoyancy > 0 or not top:
+            return "escapes", height
+    if not base:
+        return "stalls", height
+    top = top or height
+    return "towers" if top - base >= DEEP else "cloud", top
+
+
+def with_surface(rows, temperature):
+    return [(0, temperature, rows[0][2])] + rows[1:]
+
+
+def describe(elevation, rows):
+    path = list(climb(elevation, rows))
+    base = next(height for height, _, is_cloudy in path if is_cloudy)
+    rising = [(buoyancy, height) for height, buoyancy, is_cloudy in path if is_cloudy and buoyancy > 0]
+    strongest = max(rising)[1] if rising else 0
+    lid = -sum(min(buoyancy, 0) for _, buoyancy, _ in path[:strongest])
+    return f"base {base}, energy {sum(b for b, _ in rising):.0f}, lid {lid:.0f}, {fate(elevation, rows)}"
+
+
+def breakthrough(elevation, rows):
+    for tenths in range(round(rows[0][2] * 10), 601):
+        if fate(elevation, with_surface(rows, tenths / 10))[0] in ("towers", "escapes"):
+            return tenths / 10
+
+
+source = open("site/src/samples.stet").read()
+for name, elevation, body in re.findall(r":(\w+) =>\s+profile_at\(\s*(\d+),\s*\[(.*?)\]", source, re.S):
+    rows = [(int(z), float(t), float(d)) for z, t, d in re.findall(r"\((\S+), (\S+), (\S+)\)", body)]
+    print(f"{name}: {describe(int(elevation), rows)}, breaks at {breakthrough(int(elevation), rows)}")
+    print(f"  at 35 degrees: {describe(int(elevation), with_surface(rows, 35))}")

@@ -1,0 +1,65 @@
+// How far a bubble of surface air gets by itself.
+import ./parcel { Parcel }
+import ./profile { Height, Profile }
+
+// A bubble leaves the ground at 5 m/s, which is this many joules per kilogram.
+pub const starting_energy = 12.5
+
+// A cloud that's at least this many meters deep has broken through.
+pub const towering_depth = 3000
+
+pub type Fate =
+  | stalls(height: Height)
+  | cloud(base: Height, top: Height)
+  | towers(base: Height, top: Height)
+  // It's still climbing at the highest reading, with or without having made a cloud.
+  | escapes(base: Height?, height: Height)
+
+pub fn Fate.breaks_through(self) -> Bool { self is :towers(_, _) | :escapes(_, _) }
+
+// The height at which the bubble settles, or is last seen.
+pub fn Fate.height(self) -> Height {
+  match self {
+    :stalls(height) | :cloud(_, height) | :towers(_, height) | :escapes(_, height) => height
+  }
+}
+
+// The bubble spends energy wherever it's colder than its surroundings, and stops when it has none.
+// It gains energy only inside its cloud, since a dry thermal soon loses any spare warmth by mixing.
+pub fn fate_of(profile: Profile) -> Fate {
+  var parcel = Parcel.at_surface(profile)
+  var energy = starting_energy
+  var base: Height? = none
+  var balance: Height? = none
+
+  while parcel.height < profile.highest().height {
+    if parcel.is_saturated and base is none { base = parcel.height }
+    higher = parcel.next(profile)
+    gain = parcel.energy_to(higher)
+    if energy + gain <= 0.0 {
+      return settle(base, balance else stall_height(parcel, higher, energy))
+    }
+
+    if parcel.is_saturated or gain < 0.0 { energy += gain }
+    if parcel.is_saturated and gain > 0.0 { balance = higher.height }
+    parcel = higher
+  }
+
+  if balance is some(top) and not parcel.is_buoyant() { return settle(base, top) }
+  :escapes(base, parcel.height)
+}
+
+// A cloud that overshoots sinks back, so `top` is where it was last buoyant, if it ever was.
+fn settle(base: Height?, top: Height) -> Fate {
+  bottom = base else return :stalls(top)
+  if top - bottom >= towering_depth { :towers(bottom, top) } else { :cloud(bottom, top) }
+}
+
+// Where the energy runs out during a step. Buoyancy changes evenly there, so this is the first root
+// of a quadratic.
+fn stall_height(lower: Parcel, higher: Parcel, energy: F64) -> Height {
+  depth = higher.height - lower.height
+  slope = (higher.buoyancy() - lower.buoyancy()) / F64(depth)
+  root = (lower.buoyancy().powi(2) - 2.0 * energy * slope).sqrt()
+  lower.height + (2.0 * energy / (root - lower.buoyancy())).round().to_int_clamped(0, depth)
+}
