@@ -1,0 +1,32 @@
+import page
+import ./frame { Extent, Frame }
+import ./plot { Plot }
+import ./state
+
+// The chart is drawn in the screen's own pixels, so that its text is one size on any device.
+var extent = Extent { width: 640.0, height: 600.0 }
+
+pub live frame = Frame.around(state.sounding.morning, state.sounding.adjusted, @extent)
+
+pub view Chart() {
+  task measure {
+    await page.watch_rect("#chart", found => {
+      if found is some(box) and box.width > 0.0 {
+        @extent = Extent { width: box.width, height: box.height }
+      }
+    })
+  }
+
+  <div id="chart"><Plot frame={@frame}/></div>
+}
+
+pub view Legend() {
+  <ul class="legend" aria-label="Legend">
+    <li class="line curve-temperature">"Temperature"</li>
+    <li class="line curve-dew_point">"Dew point"</li>
+    <li class="line dotted">"This morning"</li>
+    <li class="line dashed">"The bubble"</li>
+    <li class="area warm">"Warmer than the air"</li>
+    <li class="area cold">"Colder"</li>
+  </ul>
+}

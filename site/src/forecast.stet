@@ -1,0 +1,63 @@
+// Everything that the page reports about a profile.
+import ./breakthrough
+import ./fate { Fate, fate_of }
+import ./layers { Layer, layers_of, lid_energy, rising_energy }
+import ./parcel { Parcel, lift }
+import ./profile { Height, Profile, Temperature, to_float }
+
+pub type CloudTop = no_cloud | at(Height) | unknown
+
+// `cloud_base` is where the parcel saturates, even if a bubble stalls before it gets there.
+pub data Forecast {
+  path: List<Parcel>,
+  layers: List<Layer>,
+  fate: Fate,
+  cloud_base: Height?,
+  cloud_top: CloudTop,
+  rising_energy: F64,
+  lid_energy: F64?,
+  warmth_needed: Temperature?,
+}
+
+pub fn Forecast.new(profile: Profile) -> Forecast {
+  // If the parcel is still warmer than the highest reading when it gets there, the top is unknown.
+  claim result.path.last() is some(last) and last.height == profile.highest().height
+  claim if result.path.last() is some(last)
+      and last.temperature > to_float(profile.highest().temperature) {
+    result.cloud_top == :unknown
+  }
+
+  // A cloud top is never made up for air that wasn't measured.
+  claim if result.cloud_top is :at(top) { top <= profile.highest().height }
+
+  path = lift(profile)
+  layers = layers_of(path)
+  fate = fate_of(profile)
+  Forecast {
+    fate,
+    cloud_base: path.first_where(parcel => parcel.is_saturated)?.height,
+    cloud_top: cloud_top(fate, path[path.size - 1]),
+    rising_energy: rising_energy(layers),
+    lid_energy: lid_energy(layers),
+    warmth_needed: breakthrough.warmth_needed(profile),
+    path,
+    layers,
+  }
+}
+
+// The top is unknown even if a lid stops the bubble lower down. To report that shallow top would
+// hide that the readings can't say how tall a storm might grow.
+fn cloud_top(fate: Fate, at_highest_reading: Parcel) -> CloudTop {
+  if at_highest_reading.is_buoyant() { return :unknown }
+  match fate {
+    :stalls(_) => :no_cloud
+    :cloud(_, top) | :towers(_, top) => :at(top)
+    :escapes(_, _) => :unknown
+  }
+}
+
+// The top of the highest warm layer, if that's above where the bubble settles.
+pub fn Forecast.unreached_top(self) -> Height? {
+  highest = try @layers.last_where(layer => layer.kind == :warm_in_cloud)
+  if highest.top() > @fate.height() { highest.top() } else { none }
+}

@@ -1,0 +1,48 @@
+// Splits a parcel's path into the stretches where it's warmer or colder than its surroundings.
+import ./parcel { Parcel }
+import ./profile { Height }
+
+pub type Kind = warm_and_dry | warm_in_cloud | cold
+
+// `energy` is in joules per kilogram, and is negative in a cold layer.
+pub data Layer { kind: Kind, path: List<Parcel>, energy: F64 }
+
+pub fn Layer.top(self) -> Height { @path[@path.size - 1].height }
+
+pub fn layers_of(path: [Parcel]) -> List<Layer> {
+  var layers = List<Layer>()
+  for i in 1..path.size {
+    (lower, higher) = (path[i - 1], path[i])
+    gain = lower.energy_to(higher)
+    kind = kind_of(gain > 0.0, lower.is_saturated)
+    if layers.last()?.kind != kind { layers.push(Layer { kind, path: [lower], energy: 0.0 }) }
+
+    edit layer = layers[layers.size - 1]
+    layer.path.push(higher)
+    layer.energy += gain
+  }
+
+  layers
+}
+
+table kind_of(is_warm: Bool, is_saturated: Bool) -> Kind {
+  true  | true  => :warm_in_cloud
+  true  | false => :warm_and_dry
+  false | _     => :cold
+}
+
+// The convective available potential energy, or CAPE.
+pub fn rising_energy(layers: [Layer]) -> F64 {
+  layers.sum(layer => if layer.kind == :warm_in_cloud { layer.energy } else { 0.0 })
+}
+
+// The convective inhibition, or CIN, which is what it costs to reach the layer that has the most
+// rising energy. Returns none if no layer has any.
+pub fn lid_energy(layers: [Layer]) -> F64? {
+  richest = try layers.filter(layer => layer.kind == :warm_in_cloud).max_by(layer => layer.energy)
+  layers.sum(layer => if layer.kind == :cold and layer.top() < richest.top() {
+    -layer.energy
+  } else {
+    0.0
+  })
+}

@@ -1,0 +1,83 @@
+// The chart's drawing: its grid, the shading and the curves.
+import ./frame { Frame, left, svg_points, top }
+import ./layers { Layer }
+import ./profile { Curve }
+import ./state
+
+pub view Plot(frame: Frame) {
+  (width, height) = (frame.right() - left, frame.bottom() - top)
+
+  <svg
+    viewBox="0 0 {frame.extent.width} {frame.extent.height}"
+    role="img"
+    aria-label="Temperature, dew point and the bubble's path, by height"
+  >
+    <clipPath id="plot-area"><rect x={left} y={top} width={width} height={height}/></clipPath>
+    <HeightAxis frame={frame}/>
+    <TemperatureAxis frame={frame}/>
+    <g clip-path="url(#plot-area)">
+      for i, layer in state.forecast.layers key i { <Shading frame={frame} layer={layer}/> }
+      <Curves frame={frame}/>
+    </g>
+  </svg>
+}
+
+view HeightAxis(frame: Frame) {
+  for height in frame.height_ticks() {
+    y = frame.y(height)
+    <line class="grid" data-height={height} x1={left} y1={y} x2={frame.right()} y2={y}/>
+    <text class="height-label" x={left - 8.0} y={y}>
+      if height % 1000 == 0 { "{height / 1000} km" } else { "{(F64(height) / 1000.0).to_fixed(1)}" }
+    </text>
+  }
+}
+
+view TemperatureAxis(frame: Frame) {
+  for degrees in frame.isotherms() {
+    (foot, head) = (frame.point(F64(degrees), 0), frame.point(F64(degrees), frame.ceiling))
+    <line
+      class="grid"
+      class.freezing={degrees == 0}
+      data-degrees={degrees}
+      clip-path="url(#plot-area)"
+      x1={foot.x}
+      y1={foot.y}
+      x2={head.x}
+      y2={head.y}
+    />
+    if foot.x >= left {
+      <text class="degree-label" x={foot.x} y={foot.y + 24.0}>"{degrees}°"</text>
+    } else {
+      if head.x <= frame.right() {
+        <text class="degree-label" x={head.x} y={top - 5.0}>"{degrees}°"</text>
+      }
+    }
+  }
+}
+
+// The area between the parcel's path and the temperature curve.
+view Shading(frame: Frame, layer: Layer) {
+  up = layer.path.map(parcel => frame.point(parcel.temperature, parcel.height))
+  down = layer.path.reversed().map(parcel => frame.point(parcel.surroundings, parcel.height))
+
+  <polygon class="shade-{layer.kind.name}" points={svg_points(up + down)}/>
+}
+
+view Curves(frame: Frame) {
+  for curve in Curve.all {
+    <polyline
+      class="morning curve-{curve.name}"
+      points={svg_points(frame.curve(state.sounding.morning, curve))}
+    />
+  }
+
+  path = state.forecast.path.map(parcel => frame.point(parcel.temperature, parcel.height))
+
+  <polyline class="parcel" points={svg_points(path)}/>
+  for curve in Curve.all.reversed() {
+    <polyline
+      class="adjusted curve-{curve.name}"
+      points={svg_points(frame.curve(state.profile, curve))}
+    />
+  }
+}

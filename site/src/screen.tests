@@ -1,0 +1,36 @@
+// Reads the page as a person would. The chart is read against its own grid lines, and not by the
+// code that draws it.
+import test_tabs { BrowserTab, css }
+import ./frame { Point }
+
+pub fn number(tab: BrowserTab, selector: Str, name: Str) -> F64 {
+  text = tab.attribute(css(selector), name) else panic("there's no such attribute")
+  text.to_float() else panic("the attribute isn't a number")
+}
+
+pub fn grid_y(tab: BrowserTab, height: Int) -> F64 { number(tab, "[data-height='{height}']", "y1") }
+
+// The place for a temperature, at a height that has a grid line.
+pub fn spot(tab: BrowserTab, temperature: F64, height: Int) -> Point {
+  y = grid_y(tab, height)
+  (zero, ten) = (isotherm_x(tab, 0, y), isotherm_x(tab, 10, y))
+  Point { x: zero + (ten - zero) * temperature / 10.0, y }
+}
+
+fn isotherm_x(tab: BrowserTab, degrees: Int, y: F64) -> F64 {
+  line = "[data-degrees='{degrees}']"
+  share = (y - number(tab, line, "y1")) / (number(tab, line, "y2") - number(tab, line, "y1"))
+  number(tab, line, "x1") + share * (number(tab, line, "x2") - number(tab, line, "x1"))
+}
+
+pub fn points(tab: BrowserTab, selector: Str) -> List<Point> {
+  text = tab.attribute(css(selector), "points") else panic("the shape has no points")
+  numbers =
+    text.replace(",", " ").split(' ').list().map(it => it.to_float() else panic("not a number"))
+  List.filled_by(numbers.size / 2, i => Point { x: numbers[2 * i], y: numbers[2 * i + 1] })
+}
+
+pub fn passes_through(tab: BrowserTab, selector: Str, temperature: F64, height: Int) -> Bool {
+  wanted = spot(tab, temperature, height)
+  points(tab, selector).any(point => (point.x - wanted.x).hypot(point.y - wanted.y) < 1.5)
+}
