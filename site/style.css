@@ -11,7 +11,7 @@
 .curve-temperature { --curve: light-dark(#d1342f, #ff7a70) }
 .curve-dew_point { --curve: light-dark(#0f8560, #3fd6a0) }
 
-body { background: light-dark(#eef3f8, #0b1118) }
+html, body { background: light-dark(#eef3f8, #0b1118) }
 
 main {
   display: grid;
@@ -40,11 +40,24 @@ main {
   background: var(--card);
 }
 
+.sidebar { display: grid; align-content: start; gap: 1rem }
+
+.caption {
+  display: flex;
+  flex-wrap: wrap;
+  align-items: center;
+  gap: 0.5rem 1rem;
+  padding: 0.5rem 1rem;
+  border-bottom: 1px solid var(--border);
+}
+
+.caption p { flex: 1 1 16rem; margin: 0; font-size: 0.85rem; line-height: 1.3 }
+
 /* The sky stands beside the chart, and shares its scale of heights. */
 .stage {
   display: grid;
   grid-template-columns: minmax(0, 1fr) 29%;
-  height: clamp(26rem, 100dvh - 12rem, 56rem);
+  height: clamp(26rem, 100dvh - 12.25rem, 56rem);
 }
 
 @media (width < 60rem) {

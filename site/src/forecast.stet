@@ -61,3 +61,5 @@ pub fn Forecast.unreached_top(self) -> Height? {
   highest = try @layers.last_where(layer => layer.kind == :warm_in_cloud)
   if highest.top() > @fate.height() { highest.top() } else { none }
 }
+
+pub fn Forecast.is_buoyant_at_top(self) -> Bool { @path[@path.size - 1].is_buoyant() }

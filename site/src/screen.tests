@@ -34,3 +34,9 @@ pub fn passes_through(tab: BrowserTab, selector: Str, temperature: F64, height: 
   wanted = spot(tab, temperature, height)
   points(tab, selector).any(point => (point.x - wanted.x).hypot(point.y - wanted.y) < 1.5)
 }
+
+pub fn figure(tab: BrowserTab, name: Str) -> Text { tab.texts(css("#figure-{name} .value"))[0] }
+
+pub fn note(tab: BrowserTab, name: Str) -> Text { tab.texts(css("#figure-{name} .note"))[0] }
+
+pub fn headline(tab: BrowserTab) -> Text { tab.texts(css(".verdict h2"))[0] }

@@ -1,0 +1,112 @@
+// Puts a forecast into words.
+import ./fate { Fate, starting_energy }
+import ./forecast { Forecast }
+import ./profile { Height, Temperature, hottest }
+
+pub data Verdict { headline: Text, detail: Text }
+
+pub table Figure | label: Str {
+  cloud_base     | "Cloud base"
+  cloud_top      | "Cloud top"
+  rising_energy  | "Rising energy"
+  lid            | "Lid strength"
+  warmth         | "Surface warmth to break through"
+}
+
+// A height that was worked out is only good to about ten meters.
+pub fn meters(height: Height) -> Text { "{((height + 5) / 10 * 10).with_commas()} m" }
+
+fn joules(energy: F64) -> Text { "{energy.round().to_int_clamped().with_commas()} J/kg" }
+
+pub fn verdict(fate: Fate) -> Verdict {
+  (headline, detail): (Text, Text) = match fate {
+    :stalls(height) => (
+      "It stalls in clear air",
+      "The bubble stops at {meters(height)}, before its moisture condenses.",
+    )
+    :cloud(0, top) => (
+      "It makes fog, then stalls",
+      "The air is saturated at the ground, and the bubble stops at {meters(top)}.",
+    )
+    :cloud(base, top) => (
+      "It makes a cloud, then stalls",
+      "The bubble saturates at {meters(base)}, but warmer air stops it at {meters(top)}.",
+    )
+    :towers(base, top) => (
+      "It keeps climbing",
+      "The bubble breaks through, and its cloud towers from {meters(base)} to {meters(top)}.",
+    )
+    :escapes(some(_), height) => (
+      "It keeps climbing",
+      "The cloud is still growing at {meters(height)}, where the readings end.",
+    )
+    :escapes(none, height) => (
+      "It keeps climbing",
+      "The bubble is still dry and rising at {meters(height)}, where the readings end.",
+    )
+  }
+
+  Verdict { headline, detail }
+}
+
+pub fn Figure.value(self, forecast: Forecast) -> Text {
+  match self {
+    :cloud_base => forecast.cloud_base.map(meters) else "Unknown"
+    :cloud_top => match forecast.cloud_top {
+      :no_cloud => "No cloud"
+      :at(top) => meters(top)
+      :unknown => "Unknown"
+    }
+    :rising_energy => joules(forecast.rising_energy)
+    :lid => forecast.lid_energy.map(joules) else "–"
+    :warmth => if forecast.warmth_needed is some(needed) {
+      "{needed} °C"
+    } else {
+      "Over {hottest} °C"
+    }
+  }
+}
+
+// The line under a figure. `surface` is the temperature at the ground.
+pub fn Figure.note(self, forecast: Forecast, surface: Temperature) -> Text {
+  match self {
+    :cloud_base => base_note(forecast)
+    :cloud_top => top_note(forecast)
+    :rising_energy => "The warm area above the cloud base (CAPE)"
+    :lid if forecast.lid_energy is none => "There's no rising energy to hold down"
+    :lid => "The cold area under that (CIN). A bubble starts with {starting_energy}"
+    :warmth => warmth_note(forecast.warmth_needed, surface)
+  }
+}
+
+fn base_note(forecast: Forecast) -> Text {
+  if forecast.cloud_base is none { return "Above the highest reading" }
+  if forecast.fate is :stalls(_) {
+    "If the bubble could get that high"
+  } else {
+    "Where the bubble saturates"
+  }
+}
+
+fn top_note(forecast: Forecast) -> Text {
+  if forecast.is_buoyant_at_top() {
+    return if forecast.fate is :escapes(_, _) {
+      "Still buoyant at the highest reading"
+    } else {
+      "Past the lid, it's still buoyant at the highest reading"
+    }
+  }
+
+  if forecast.unreached_top() is some(top) { return "Past the lid, it would reach {meters(top)}" }
+  match forecast.cloud_top {
+    :no_cloud => "The bubble stalls first"
+    :at(_) => "Where the bubble settles"
+    :unknown => "Still coasting at the highest reading"
+  }
+}
+
+fn warmth_note(warmth_needed: Temperature?, surface: Temperature) -> Text {
+  needed = warmth_needed else return "Warmth alone won't do it"
+  if needed > surface { return "{needed - surface}° warmer than it is now" }
+  if needed == surface { "Just reached" } else { "Reached, with {surface - needed}° to spare" }
+}
