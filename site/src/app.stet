@@ -1,16 +1,16 @@
 import ./chart { Chart, Legend }
 import ./report { Report }
 import ./state
-import ./toolbar { DayPicker }
+import ./toolbar { Toolbar }
 
 view Page() {
-  <main>
+  <main on.keydown.escape={state.cancel_drag()}>
     <header class="masthead">
       <hgroup>
         <h1>"Weather Balloon Profile"</h1>
-        <p>"Will a rising bubble of air stall, make a cloud or keep climbing?"</p>
+        <p>"Drag the dots. Will a bubble of air stall, make a cloud or keep climbing?"</p>
       </hgroup>
-      <div class="row"><DayPicker/></div>
+      <Toolbar/>
     </header>
     <section class="panel" aria-label="Chart">
       <div class="caption"><p>{state.desk.day.story}</p></div>

@@ -1,4 +1,4 @@
-#chart { position: relative; user-select: none }
+#chart { position: relative; user-select: none; touch-action: pan-y pinch-zoom }
 
 .legend {
   display: flex;

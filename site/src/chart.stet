@@ -1,5 +1,6 @@
 import page
-import ./frame { Extent, Frame }
+import ./frame { Extent, Frame, Point }
+import ./handles { Handles, handle_id }
 import ./plot { Plot }
 import ./state
 
@@ -7,6 +8,14 @@ import ./state
 var extent = Extent { width: 640.0, height: 600.0 }
 
 pub live frame = Frame.around(state.sounding.morning, state.sounding.adjusted, @extent)
+
+fn point_of(pointer: PointerEvent) -> Point { Point { x: pointer.x, y: pointer.y } }
+
+// The handle keeps the focus, so that the arrow keys can finish what the drag began.
+fn let_go(pointer_id: Int) {
+  if state.held is some(handle) { Window.focus("{handle_id(handle)}") }
+  state.finish_drag(pointer_id)
+}
 
 pub view Chart() {
   task measure {
@@ -17,7 +26,16 @@ pub view Chart() {
     })
   }
 
-  <div id="chart"><Plot frame={@frame}/></div>
+  <div
+    id="chart"
+    on.pointerdown={if event.button == 0 { state.begin_drag(event.id, point_of(event), @frame) }}
+    on.pointermove={state.continue_drag(event.id, point_of(event))}
+    on.pointerup={let_go(event.id)}
+    on.pointercancel={state.cancel_drag()}
+  >
+    <Plot frame={@frame}/>
+    <Handles frame={@frame}/>
+  </div>
 }
 
 pub view Legend() {

@@ -1,6 +1,6 @@
 // Where temperatures and heights go on the chart, in pixels from its top left corner. As on a
 // forecaster's skew-T diagram, lines of equal temperature lean to the right.
-import ./profile { Curve, Height, Level, Profile, to_float }
+import ./profile { Curve, Height, Level, Profile, Temperature, nearest_temperature, to_float }
 
 pub const left = 46.0
 pub const top = 18.0
@@ -16,6 +16,8 @@ const dragging_room = 12.0
 
 pub data Point { x: F64, y: F64 }
 pub data Extent { width: F64, height: F64 }
+
+pub fn Point.distance_to(self, other: Point) -> F64 { (@x - other.x).hypot(@y - other.y) }
 
 // `cold_edge` and `warm_edge` are the temperatures at the bottom corners. The top corners are
 // `skew` degrees colder.
@@ -59,6 +61,19 @@ pub fn Frame.point(self, temperature: F64, height: Height) -> Point {
 
 pub fn Frame.point_of(self, level: Level, curve: Curve) -> Point {
   @point(to_float(level.value(curve)), level.height)
+}
+
+// The temperature at a place along a level. Past the chart's side, it's the one just inside that.
+pub fn Frame.temperature_at(self, x: F64, height: Height) -> Temperature {
+  across = x.clamp(left + 2.0, @right() - 2.0) - left
+  nearest_temperature(@cold_edge + across / @pixels_per_degree() - @skew * @share_up(height))
+}
+
+// The height at `y`, to the nearest ten meters.
+pub fn Frame.height_at(self, y: F64) -> Height {
+  share = (@bottom() - y) / (@bottom() - top)
+  height = (share * stretched(@ceiling)).expm1() * stretch_height
+  ((height / 10.0).round() * 10.0).to_int_clamped(0, @ceiling)
 }
 
 // Points along a curve. The stretched scale bends it a little between readings.

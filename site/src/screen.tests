@@ -32,7 +32,7 @@ pub fn points(tab: BrowserTab, selector: Str) -> List<Point> {
 
 pub fn passes_through(tab: BrowserTab, selector: Str, temperature: F64, height: Int) -> Bool {
   wanted = spot(tab, temperature, height)
-  points(tab, selector).any(point => (point.x - wanted.x).hypot(point.y - wanted.y) < 1.5)
+  points(tab, selector).any(point => point.distance_to(wanted) < 1.5)
 }
 
 pub fn figure(tab: BrowserTab, name: Str) -> Text { tab.texts(css("#figure-{name} .value"))[0] }
@@ -40,3 +40,25 @@ pub fn figure(tab: BrowserTab, name: Str) -> Text { tab.texts(css("#figure-{name
 pub fn note(tab: BrowserTab, name: Str) -> Text { tab.texts(css("#figure-{name} .note"))[0] }
 
 pub fn headline(tab: BrowserTab) -> Text { tab.texts(css(".verdict h2"))[0] }
+
+// What one of the chart's handles says its value is.
+pub fn reading(tab: BrowserTab, label: Str) -> Text {
+  tab.attribute(label, "aria-valuetext") else panic("that isn't a handle")
+}
+
+pub fn point_at(tab: BrowserTab, temperature: F64, height: Int) {
+  place = spot(tab, temperature, height)
+  tab.point_at(css("#chart"), place.x, place.y)
+}
+
+// Presses at one temperature and moves to another, without letting go.
+pub fn hold_and_move(tab: BrowserTab, height: Int, from: F64, to: F64) {
+  point_at(tab, from, height)
+  tab.pointer_down()
+  point_at(tab, to, height)
+}
+
+pub fn drag(tab: BrowserTab, height: Int, from: F64, to: F64) {
+  hold_and_move(tab, height, from, to)
+  tab.pointer_up()
+}

@@ -1,12 +1,63 @@
 // What the page knows, and the only ways to change it.
 import ./desk { Desk }
 import ./forecast { Forecast }
+import ./frame { Frame, Point }
+import ./gesture { Gesture }
+import ./handle { Handle }
+import ./profile { Profile, nearest_temperature, to_float }
 import ./samples { Sample }
+
+data Drag { pointer_id: Int, gesture: Gesture }
 
 pub var desk = Desk()
 
-pub live sounding = @desk.sounding
-pub live profile = @sounding.adjusted
-pub live forecast = Forecast(@profile)
+// A drag is shown as it goes, but only reaches the desk when it ends. So one that's interrupted
+// changes nothing.
+var drag: Drag? = none
 
-pub fn open(day: Sample) { @desk.open(day) }
+pub live sounding = @desk.sounding
+pub live profile = @drag?.gesture.draft else @sounding.adjusted
+pub live forecast = Forecast(@profile)
+pub live held: Handle? = @drag?.gesture.handle()
+
+fn change(make_change: fn(edit Desk)) {
+  cancel_drag()
+  make_change(edit @desk)
+}
+
+fn adjust(make_change: fn(edit Profile)) { change(it => make_change(edit it.sounding.adjusted)) }
+
+pub fn open(day: Sample) { change(it => it.open(day)) }
+
+pub fn restore() { change(it => it.sounding.restore()) }
+
+// A step is a tenth of a degree, or ten meters.
+pub fn nudge(handle: Handle, steps: Int) {
+  adjust(it => match handle {
+    :dot(index, curve) => it.set(
+      index,
+      curve,
+      nearest_temperature(to_float(it.levels[index].value(curve)) + F64(steps) / 10.0),
+    )
+    :grip(index) => it.move(index, it.levels[index].height + steps * 10)
+  })
+}
+
+pub fn begin_drag(pointer_id: Int, press: Point, frame: Frame) {
+  // A second finger leaves the first one's drag alone.
+  if @drag is some(drag) and drag.pointer_id != pointer_id { return }
+  @drag =
+    Gesture.begin(press, @sounding.adjusted, frame).map(gesture => Drag { pointer_id, gesture })
+}
+
+pub fn continue_drag(pointer_id: Int, pointer: Point) {
+  if edit @drag is some(drag) and drag.pointer_id == pointer_id { drag.gesture.move_to(pointer) }
+}
+
+pub fn finish_drag(pointer_id: Int) {
+  if @drag?.pointer_id != pointer_id { return }
+  draft = @profile
+  adjust(it => it = draft)
+}
+
+pub fn cancel_drag() { @drag = none }
