@@ -4,6 +4,7 @@
 
 :root {
   --font-heading: "Iowan Old Style", "Palatino Linotype", Georgia, "Liberation Serif", serif;
+  --breakthrough: light-dark(#6d4bc4, #b49cff);
   --warm: #f59e0b;
   --cold: light-dark(#3b82f6, #60a5fa);
 }

@@ -1,5 +1,6 @@
 import ./chart { Chart, Legend }
 import ./report { Report }
+import ./sky { Sky }
 import ./state
 import ./toolbar { Toolbar }
 
@@ -14,7 +15,7 @@ view Page() {
     </header>
     <section class="panel" aria-label="Chart">
       <div class="caption"><p>{state.desk.day.story}</p></div>
-      <div class="stage"><Chart/></div>
+      <div class="stage"><Chart/><Sky frame={chart.frame}/></div>
       <Legend/>
     </section>
     <div class="sidebar"><Report/></div>

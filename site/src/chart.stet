@@ -44,7 +44,8 @@ pub view Legend() {
     <li class="line curve-dew_point">"Dew point"</li>
     <li class="line dotted">"This morning"</li>
     <li class="line dashed">"The bubble"</li>
-    <li class="area warm">"Warmer than the air"</li>
+    <li class="area warm">"Bubble warmer"</li>
     <li class="area cold">"Colder"</li>
+    <li class="pointer">"Warmth to break through"</li>
   </ul>
 }

@@ -3,7 +3,7 @@
 import ./profile { Curve, Height, Level, Profile, Temperature, nearest_temperature, to_float }
 
 pub const left = 46.0
-pub const top = 18.0
+pub const top = 26.0
 const right_margin = 26.0
 const bottom_margin = 34.0
 

@@ -15,3 +15,7 @@ polyline { fill: none; stroke: var(--curve); stroke-linejoin: round; stroke-line
 .morning { stroke-width: 1.5; stroke-dasharray: 1 4 }
 .adjusted { stroke-width: 2.5 }
 .parcel { stroke: var(--foreground); stroke-width: 1.5; stroke-dasharray: 6 5 }
+
+.marker { stroke: var(--muted-foreground); stroke-dasharray: 2 3 }
+.marker-label { font-weight: 600; fill: var(--foreground); stroke: var(--card); stroke-width: 3; paint-order: stroke }
+.breakthrough { fill: var(--breakthrough) }

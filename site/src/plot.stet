@@ -1,8 +1,9 @@
 // The chart's drawing: its grid, the shading and the curves.
 import ./frame { Frame, left, svg_points, top }
 import ./layers { Layer }
-import ./profile { Curve }
+import ./profile { Curve, Height, to_float }
 import ./state
+import ./wording
 
 pub view Plot(frame: Frame) {
   (width, height) = (frame.right() - left, frame.bottom() - top)
@@ -19,6 +20,7 @@ pub view Plot(frame: Frame) {
       for i, layer in state.forecast.layers key i { <Shading frame={frame} layer={layer}/> }
       <Curves frame={frame}/>
     </g>
+    <Markers frame={frame}/>
   </svg>
 }
 
@@ -49,7 +51,7 @@ view TemperatureAxis(frame: Frame) {
       <text class="degree-label" x={foot.x} y={foot.y + 24.0}>"{degrees}°"</text>
     } else {
       if head.x <= frame.right() {
-        <text class="degree-label" x={head.x} y={top - 5.0}>"{degrees}°"</text>
+        <text class="degree-label" x={head.x} y={top - 10.0}>"{degrees}°"</text>
       }
     }
   }
@@ -80,4 +82,33 @@ view Curves(frame: Frame) {
       points={svg_points(frame.curve(state.profile, curve))}
     />
   }
+}
+
+view Markers(frame: Frame) {
+  forecast = state.forecast
+
+  if forecast.cloud_base is some(base) and base > 0 {
+    <Marker frame={frame} height={base} name="base" label_offset={13.0}/>
+  }
+  if forecast.cloud_top is :at(height) {
+    <Marker frame={frame} height={height} name="top" label_offset={-5.0}/>
+  }
+  if forecast.warmth_needed is some(needed) {
+    tip = frame.point(to_float(needed), 0)
+    if tip.x <= frame.right() {
+      <polygon
+        class="breakthrough"
+        points="{tip.x},{tip.y} {tip.x + 6.0},{tip.y + 11.0} {tip.x - 6.0},{tip.y + 11.0}"
+      />
+    }
+  }
+}
+
+view Marker(frame: Frame, height: Height, name: Str, label_offset: F64) {
+  y = frame.y(height)
+
+  <line class="marker marker-{name}" x1={left} y1={y} x2={frame.extent.width} y2={y}/>
+  <text class="marker-label" x={left + 4.0} y={y + label_offset}>
+    "Cloud {name} {wording.meters(height)}"
+  </text>
 }

@@ -1,5 +1,5 @@
 // Puts a forecast into words.
-import ./fate { Fate, starting_energy }
+import ./fate { Fate }
 import ./forecast { Forecast }
 import ./profile { Height, Temperature, hottest }
 
@@ -74,7 +74,7 @@ pub fn Figure.note(self, forecast: Forecast, surface: Temperature) -> Text {
     :cloud_top => top_note(forecast)
     :rising_energy => "The warm area above the cloud base (CAPE)"
     :lid if forecast.lid_energy is none => "There's no rising energy to hold down"
-    :lid => "The cold area under that (CIN). A bubble starts with {starting_energy}"
+    :lid => "The cold area that's in the way (CIN)"
     :warmth => warmth_note(forecast.warmth_needed, surface)
   }
 }
@@ -93,7 +93,7 @@ fn top_note(forecast: Forecast) -> Text {
     return if forecast.fate is :escapes(_, _) {
       "Still buoyant at the highest reading"
     } else {
-      "Past the lid, it's still buoyant at the highest reading"
+      "Still buoyant at the highest reading, past the lid"
     }
   }
 
