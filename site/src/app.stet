@@ -2,10 +2,11 @@ import ./chart { Chart, Legend }
 import ./report { Report }
 import ./sky { Sky }
 import ./state
+import ./surface { SurfaceAir }
 import ./toolbar { Toolbar }
 
 view Page() {
-  <main on.keydown.escape={state.cancel_drag()}>
+  <main on.keydown.escape={state.drop_preview()}>
     <header class="masthead">
       <hgroup>
         <h1>"Weather Balloon Profile"</h1>
@@ -18,6 +19,6 @@ view Page() {
       <div class="stage"><Chart/><Sky frame={chart.frame}/></div>
       <Legend/>
     </section>
-    <div class="sidebar"><Report/></div>
+    <div class="sidebar"><Report/><SurfaceAir frame={chart.frame}/></div>
   </main>
 }

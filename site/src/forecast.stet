@@ -63,3 +63,17 @@ pub fn Forecast.unreached_top(self) -> Height? {
 }
 
 pub fn Forecast.is_buoyant_at_top(self) -> Bool { @path[@path.size - 1].is_buoyant() }
+
+// The parcel at any height up to the highest reading.
+pub fn Forecast.parcel_at(self, height: Height) -> Parcel {
+  index = @path.find_where(parcel => parcel.height > height) else return @path[@path.size - 1]
+  (lower, higher) = (@path[index - 1], @path[index])
+  share = F64(height - lower.height) / F64(higher.height - lower.height)
+  Parcel {
+    ..lower,
+    height,
+    pressure: lower.pressure + share * (higher.pressure - lower.pressure),
+    temperature: lower.temperature + share * (higher.temperature - lower.temperature),
+    surroundings: lower.surroundings + share * (higher.surroundings - lower.surroundings),
+  }
+}

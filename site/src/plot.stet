@@ -1,4 +1,5 @@
 // The chart's drawing: its grid, the shading and the curves.
+import ./bubble
 import ./frame { Frame, left, svg_points, top }
 import ./layers { Layer }
 import ./profile { Curve, Height, to_float }
@@ -19,6 +20,7 @@ pub view Plot(frame: Frame) {
     <g clip-path="url(#plot-area)">
       for i, layer in state.forecast.layers key i { <Shading frame={frame} layer={layer}/> }
       <Curves frame={frame}/>
+      <Bubble frame={frame}/>
     </g>
     <Markers frame={frame}/>
   </svg>
@@ -81,6 +83,14 @@ view Curves(frame: Frame) {
       class="adjusted curve-{curve.name}"
       points={svg_points(frame.curve(state.profile, curve))}
     />
+  }
+}
+
+view Bubble(frame: Frame) {
+  center = frame.point(bubble.parcel.temperature, bubble.parcel.height)
+
+  if bubble.is_rising {
+    <circle class="bubble" cx={center.x} cy={center.y} r="9"/>
   }
 }
 

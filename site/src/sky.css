@@ -16,6 +16,7 @@ svg, #sky::before { position: absolute; inset: 0; width: 100%; height: 100% }
 .near-hill { fill: #5b9265 }
 .ground { fill: #3b6e48 }
 
+.bubble { fill: #ffd27a; fill-opacity: 0.55; stroke: #b45309; stroke-width: 1.5 }
 .fog { fill: white; opacity: 0.85; filter: blur(4px) }
 .rain { stroke: #48567e; stroke-width: 1.3; stroke-dasharray: 8 7; opacity: 0.6 }
 .lightning { fill: #fff3a8; filter: drop-shadow(0 0 4px #ffe066) }

@@ -1,6 +1,8 @@
 // A picture of what the bubble makes, on the chart's scale of heights.
 import page
+import ./bubble
 import ./cloud
+import ./fate { Fate }
 import ./frame { Frame }
 import ./profile { Height }
 import ./state
@@ -26,26 +28,37 @@ pub view Sky(frame: Frame) {
       <Paints/>
       <circle class="sun" cx={@width * 0.8} cy="50" r={@width * 0.3} fill="url(#sunlight)"/>
       <Hills ground={frame.bottom()}/>
-      match fate {
-        :stalls(_) | :escapes(none, _) => {}
-        :cloud(0, top) => <rect
-          class="fog"
-          y={frame.y(top)}
-          width={@width}
-          height={frame.bottom() - frame.y(top)}
-        />
-        :cloud(base, top) => <Cloud base={frame.y(base)} top={frame.y(top)}/>
-        :towers(base, top) => <Tower frame={frame} base={base} top={top}/>
-        :escapes(some(base), _) => <g mask="url(#fading)">
-          <Cloud base={frame.y(base)} top={-40.0}/>
-        </g>
-      }
+      <Weather frame={frame} fate={fate} reached={bubble.parcel.height}/>
       if state.forecast.cloud_top == :unknown {
         <text class="unknown" x={@middle} y="44">"?"</text>
       }
       <rect class="ground" y={frame.bottom()} width={@width} height="40"/>
+      <circle class="bubble" cx={@middle} cy={frame.y(bubble.parcel.height)} r="8"/>
     </svg>
   </div>
+}
+
+// The cloud as it is when the bubble has reached a height.
+view Weather(frame: Frame, fate: Fate, reached: Height) {
+  y = frame.y(reached)
+
+  match fate {
+    :stalls(_) | :escapes(none, _) => {}
+    :cloud(0, _) => <rect
+      class="fog"
+      x="-10"
+      y={y}
+      width={@width + 20.0}
+      height={frame.bottom() - y}
+    />
+    :towers(base, top) if reached == top => <Tower frame={frame} base={base} top={top}/>
+    :escapes(some(base), top) if reached == top => <g mask="url(#fading)">
+      <Cloud base={frame.y(base)} top={y}/>
+    </g>
+    :cloud(base, _) | :towers(base, _) | :escapes(some(base), _) => if reached > base {
+      <Cloud base={frame.y(base)} top={y}/>
+    }
+  }
 }
 
 view Paints() {

@@ -4,24 +4,25 @@ import ./forecast { Forecast }
 import ./frame { Frame, Point }
 import ./gesture { Gesture }
 import ./handle { Handle }
-import ./profile { Profile, nearest_temperature, to_float }
+import ./profile { Curve, Profile, Temperature, nearest_temperature, to_float }
 import ./samples { Sample }
 
 data Drag { pointer_id: Int, gesture: Gesture }
 
 pub var desk = Desk()
 
-// A drag is shown as it goes, but only reaches the desk when it ends. So one that's interrupted
-// changes nothing.
+// A drag on the chart or of a slider is previewed as it goes, and only reaches the desk when it
+// ends. So one that's interrupted changes nothing.
 var drag: Drag? = none
+var slider_draft: Profile? = none
 
 pub live sounding = @desk.sounding
-pub live profile = @drag?.gesture.draft else @sounding.adjusted
+pub live profile = @drag?.gesture.draft else @slider_draft else @sounding.adjusted
 pub live forecast = Forecast(@profile)
 pub live held: Handle? = @drag?.gesture.handle()
 
 fn change(make_change: fn(edit Desk)) {
-  cancel_drag()
+  drop_preview()
   make_change(edit @desk)
 }
 
@@ -55,9 +56,21 @@ pub fn continue_drag(pointer_id: Int, pointer: Point) {
 }
 
 pub fn finish_drag(pointer_id: Int) {
-  if @drag?.pointer_id != pointer_id { return }
+  if @drag?.pointer_id == pointer_id { keep_preview() }
+}
+
+pub fn slide_surface(curve: Curve, value: Temperature) {
+  var draft = @sounding.adjusted
+  draft.set(0, curve, value)
+  @slider_draft = draft
+}
+
+pub fn keep_preview() {
   draft = @profile
   adjust(it => it = draft)
 }
 
-pub fn cancel_drag() { @drag = none }
+pub fn drop_preview() {
+  @drag = none
+  @slider_draft = none
+}

@@ -1,6 +1,7 @@
 // Puts a forecast into words.
 import ./fate { Fate }
 import ./forecast { Forecast }
+import ./parcel { Parcel }
 import ./profile { Height, Temperature, hottest }
 
 pub data Verdict { headline: Text, detail: Text }
@@ -109,4 +110,16 @@ fn warmth_note(warmth_needed: Temperature?, surface: Temperature) -> Text {
   needed = warmth_needed else return "Warmth alone won't do it"
   if needed > surface { return "{needed - surface}° warmer than it is now" }
   if needed == surface { "Just reached" } else { "Reached, with {surface - needed}° to spare" }
+}
+
+pub fn describe_bubble(parcel: Parcel) -> Text {
+  moisture = if parcel.is_saturated { "saturated" } else { "clear" }
+  gap = parcel.excess().round_to(1)
+  comparison: Text = if gap == 0.0 {
+    "as warm as"
+  } else {
+    "{gap.abs().to_fixed(1)}° {if gap > 0.0 { "warmer" } else { "colder" }} than"
+  }
+
+  "At {meters(parcel.height)} it's {moisture}, and {comparison} the air."
 }

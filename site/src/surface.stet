@@ -1,0 +1,37 @@
+// Controls for the air that a bubble is made of.
+import icons { Icon }
+import ./bubble
+import ./frame { Frame }
+import ./profile { Curve, nearest_temperature, to_float }
+import ./state
+import ./wording
+
+pub view SurfaceAir(frame: Frame) {
+  <section class="panel" aria-label="Surface air">
+    for curve in Curve.all { <SurfaceSlider curve={curve} frame={frame}/> }
+    <button class="primary" on.click={bubble.release()}>
+      <Icon name={icons.circle_arrow_up}/>"Release a bubble"
+    </button>
+    <p id="bubble-readout">{wording.describe_bubble(bubble.parcel)}</p>
+  </section>
+}
+
+// It covers the same temperatures as the bottom of the chart.
+view SurfaceSlider(curve: Curve, frame: Frame) {
+  degrees = state.profile.surface().value(curve)
+  name = "Surface {curve.label.lower_ascii()}"
+
+  <label class="curve-{curve.name}">
+    <span>{name}<strong>"{degrees} °C"</strong></span>
+    <input
+      type="range"
+      aria-label={name}
+      min={frame.cold_edge.floor()}
+      max={frame.warm_edge.ceil()}
+      step="0.1"
+      value={to_float(degrees)}
+      on.input={state.slide_surface(curve, nearest_temperature(value))}
+      on.change={state.keep_preview()}
+    />
+  </label>
+}

@@ -1,0 +1,45 @@
+import test_tabs { css, open_tab, wait }
+import ./screen { figure, grid_y, headline, note, number, reading }
+
+with test_tabs
+
+test "the reported warmth breaks the lid, and a tenth of a degree less doesn't" {
+  tab = open_tab("/")
+  tab.type("Surface temperature", "33.5")
+  expect headline(tab) != "It keeps climbing"
+    and note(tab, "warmth") == "0.1° warmer than it is now"
+  tab.type("Surface temperature", "33.6")
+  expect headline(tab) == "It keeps climbing"
+  expect figure(tab, "warmth") == "33.6 °C" and note(tab, "warmth") == "Just reached"
+}
+
+test "the dew point's slider stops at the temperature" {
+  tab = open_tab("/")
+  tab.type("Surface dew point", "35")
+  expect reading(tab, "Dew point at 0 m") == "26.5 °C" and tab.value("Surface dew point") == "26.5"
+}
+
+test "a released bubble starts clear at the ground, and its cloud grows as it rises" {
+  tab = open_tab("/")
+  tab.set_frame_rate(10)
+  tab.click("Release a bubble")
+  expect tab.is_visible("At 0 m it's clear, and as warm as the air.")
+  expect number(tab, "#sky .bubble", "cy") == grid_y(tab, 0) and tab.count(css(".cloud")) == 0
+
+  wait(4s)
+  expect tab.is_visible("At 1,290 m it's saturated, and as warm as the air.")
+  expect number(tab, "#sky .bubble", "cy") == number(tab, ".marker-top", "y1")
+  expect tab.count(css(".cloud")) == 1
+}
+
+test "a bubble in flight follows a change of day" {
+  tab = open_tab("/")
+  tab.set_frame_rate(10)
+  tab.click("Release a bubble")
+  wait(2s)
+  tab.type("Sounding", "High desert")
+  wait(2s)
+
+  // By 224 m the bubble has cooled 2.2 degrees, and the air has warmed 1.2.
+  expect tab.is_visible("At 220 m it's clear, and 3.4° colder than the air.")
+}
