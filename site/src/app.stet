@@ -3,7 +3,7 @@ import ./report { Report }
 import ./sky { Sky }
 import ./state
 import ./surface { SurfaceAir }
-import ./toolbar { Toolbar }
+import ./toolbar { ToolPicker, Toolbar }
 
 view Page() {
   <main on.keydown.escape={state.drop_preview()}>
@@ -15,7 +15,7 @@ view Page() {
       <Toolbar/>
     </header>
     <section class="panel" aria-label="Chart">
-      <div class="caption"><p>{state.desk.day.story}</p></div>
+      <div class="caption"><p>{state.desk.day.story}</p><ToolPicker/></div>
       <div class="stage"><Chart/><Sky frame={chart.frame}/></div>
       <Legend/>
     </section>

@@ -1,4 +1,6 @@
 #chart { position: relative; user-select: none; touch-action: pan-y pinch-zoom }
+#chart.drawing { touch-action: none }
+.drawing, .drawing :global([role="slider"]) { cursor: crosshair }
 
 .legend {
   display: flex;

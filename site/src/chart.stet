@@ -28,6 +28,7 @@ pub view Chart() {
 
   <div
     id="chart"
+    class.drawing={state.tool != :move}
     on.pointerdown={if event.button == 0 { state.begin_drag(event.id, point_of(event), @frame) }}
     on.pointermove={state.continue_drag(event.id, point_of(event))}
     on.pointerup={let_go(event.id)}

@@ -106,3 +106,29 @@ test "each day keeps its adjustments until it's restored" {
   expect reading(tab, "Temperature at 0 m") == "26.5 °C"
     and reading(tab, "Dew point at 0 m") == "20.0 °C"
 }
+
+test "a stroke up the chart redraws the levels that it crosses, and no others" {
+  tab = open_tab("/")
+  tab.click("Draw temperature")
+  point_at(tab, 10.0, 1000)
+  tab.pointer_down()
+  point_at(tab, 10.0, 4000)
+  tab.pointer_up()
+
+  heights = ["400", "1,200", "1,600", "2,200", "3,000", "4,200"]
+  drawn = heights.map(height => reading(tab, "Temperature at {height} m"))
+  expect drawn == ["22.4 °C", "10.0 °C", "10.0 °C", "10.0 °C", "10.0 °C", "-0.8 °C"]
+  expect reading(tab, "Dew point at 1,200 m") == "10.0 °C"
+}
+
+test "a dew point that's drawn from the ground up stays at or below the temperature" {
+  tab = open_tab("/")
+  tab.click("Draw dew point")
+  point_at(tab, 21.0, 0)
+  tab.pointer_down()
+  point_at(tab, 21.0, 2000)
+  tab.pointer_up()
+
+  drawn = ["0", "400", "1,200", "1,600"].map(height => reading(tab, "Dew point at {height} m"))
+  expect drawn == ["21.0 °C", "21.0 °C", "16.0 °C", "18.2 °C"]
+}

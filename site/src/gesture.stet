@@ -1,13 +1,26 @@
 // A drag on the chart, from the press until the pointer is lifted.
 import ./frame { Frame, Point }
 import ./handle { Handle, handle_near }
-import ./profile { Profile }
+import ./profile { Curve, Profile }
 
 // Two dots that are this many pixels apart look like one.
 const overlap = 4.0
 
-// When a level's dots overlap, the first move says which was meant.
-type Hold = handle(Handle) | either_dot(index: Size)
+// A pencil stroke that starts this many pixels from a level starts on it.
+const snap = 8.0
+
+// A tool with a pencil redraws that curve, and the other moves one handle.
+pub table Tool     | label: Str         | pencil: Curve? {
+  move             | "Move dots"        | none
+  draw_temperature | "Draw temperature" | :temperature
+  draw_dew_point   | "Draw dew point"   | :dew_point
+}
+
+type Hold =
+  | handle(Handle)
+  // When a level's dots overlap, the first move says which was meant.
+  | either_dot(index: Size)
+  | pencil(curve: Curve, tip: Point)
 
 pub type Gesture {
   hold: Hold,
@@ -18,9 +31,19 @@ pub type Gesture {
 }
 
 // Returns none if there's nothing to drag there.
-pub fn Gesture.begin(press: Point, profile: Profile, frame: Frame) -> Gesture? {
-  hold = try hold_at(press, profile, frame)
+pub fn Gesture.begin(tool: Tool, press: Point, profile: Profile, frame: Frame) -> Gesture? {
+  hold: Hold = if tool.pencil is some(curve) {
+    :pencil(curve, snap_to_level(press, profile, frame))
+  } else {
+    try hold_at(press, profile, frame)
+  }
+
   Gesture { hold, frame, press, before: profile, draft: profile }
+}
+
+fn snap_to_level(press: Point, profile: Profile, frame: Frame) -> Point {
+  nearest = profile.levels.map(level => frame.y(level.height)).min_by(y => (y - press.y).abs())
+  if nearest is some(y) and (y - press.y).abs() <= snap { Point { ..press, y } } else { press }
 }
 
 fn hold_at(press: Point, profile: Profile, frame: Frame) -> Hold? {
@@ -39,7 +62,26 @@ pub fn Gesture.move_to(edit self, pointer: Point) {
     @hold = :handle(:dot(index, if pointer.x > @press.x { :temperature } else { :dew_point }))
   }
 
-  if @hold is :handle(handle) { @drag(handle, pointer) }
+  match copy @hold {
+    :handle(handle) => @drag(handle, pointer)
+    :either_dot(_) => {}
+    :pencil(curve, tip) => @draw(curve, tip, pointer)
+  }
+}
+
+// Each level that the stroke crosses takes the temperature at the crossing.
+fn Gesture.draw(edit self, curve: Curve, from: Point, to: Point) {
+  for index, level in copy @before.levels {
+    y = @frame.y(level.height)
+    if not (min(from.y, to.y) <= y <= max(from.y, to.y)) { continue }
+    share = if from.y == to.y { 1.0 } else { (y - from.y) / (to.y - from.y) }
+    @draft.set(index, curve, @frame.temperature_at(from.x + share * (to.x - from.x), level.height))
+
+    // A dew point that was pushed aside earlier in the stroke springs back.
+    if curve == :temperature { @draft.set(index, :dew_point, level.dew_point) }
+  }
+
+  @hold = :pencil(curve, to)
 }
 
 // Each move starts again from the profile as it was, so a dew point that the temperature pushed

@@ -2,7 +2,7 @@
 import ./desk { Desk }
 import ./forecast { Forecast }
 import ./frame { Frame, Point }
-import ./gesture { Gesture }
+import ./gesture { Gesture, Tool }
 import ./handle { Handle }
 import ./profile { Curve, Profile, Temperature, nearest_temperature, to_float }
 import ./samples { Sample }
@@ -10,6 +10,7 @@ import ./samples { Sample }
 data Drag { pointer_id: Int, gesture: Gesture }
 
 pub var desk = Desk()
+pub var tool = Tool.move
 
 // A drag on the chart or of a slider is previewed as it goes, and only reaches the desk when it
 // ends. So one that's interrupted changes nothing.
@@ -44,11 +45,13 @@ pub fn nudge(handle: Handle, steps: Int) {
   })
 }
 
+pub fn choose_tool(chosen: Tool) { @tool = chosen }
+
 pub fn begin_drag(pointer_id: Int, press: Point, frame: Frame) {
   // A second finger leaves the first one's drag alone.
   if @drag is some(drag) and drag.pointer_id != pointer_id { return }
-  @drag =
-    Gesture.begin(press, @sounding.adjusted, frame).map(gesture => Drag { pointer_id, gesture })
+  @drag = Gesture.begin(@tool, press, @sounding.adjusted, frame)
+    .map(gesture => Drag { pointer_id, gesture })
 }
 
 pub fn continue_drag(pointer_id: Int, pointer: Point) {

@@ -1,5 +1,6 @@
 // The controls above the chart.
 import icons { Icon }
+import ./gesture { Tool }
 import ./samples { Sample }
 import ./state
 
@@ -16,4 +17,14 @@ view DayPicker() {
   <select aria-label="Sounding" value={state.desk.day} on.change={state.open(value)}>
     for sample in Sample.all { <option value={sample.name}>{sample.title}</option> }
   </select>
+}
+
+pub view ToolPicker() {
+  <div class="segmented" role="group" aria-label="Tool">
+    for tool in Tool.all {
+      <button class="small" aria-pressed={state.tool == tool} on.click={state.choose_tool(tool)}>
+        {tool.label}
+      </button>
+    }
+  </div>
 }
