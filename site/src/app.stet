@@ -1,4 +1,6 @@
+import widgets/tooltips
 import ./chart { Chart, Legend }
+import ./keys
 import ./report { Report }
 import ./sky { Sky }
 import ./state
@@ -6,7 +8,7 @@ import ./surface { SurfaceAir }
 import ./toolbar { ToolPicker, Toolbar }
 
 view Page() {
-  <main on.keydown.escape={state.drop_preview()}>
+  <main on.keydown={keys.press(event)}>
     <header class="masthead">
       <hgroup>
         <h1>"Weather Balloon Profile"</h1>
@@ -20,5 +22,6 @@ view Page() {
       <Legend/>
     </section>
     <div class="sidebar"><Report/><SurfaceAir frame={chart.frame}/></div>
+    <tooltips.Tooltips/>
   </main>
 }

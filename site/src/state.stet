@@ -1,4 +1,5 @@
 // What the page knows, and the only ways to change it.
+import extra/undo
 import ./desk { Desk }
 import ./forecast { Forecast }
 import ./frame { Frame, Point }
@@ -10,6 +11,7 @@ import ./samples { Sample }
 data Drag { pointer_id: Int, gesture: Gesture }
 
 pub var desk = Desk()
+pub var history = undo.History<Desk>.new(max_steps: 200)
 pub var tool = Tool.move
 
 // A drag on the chart or of a slider is previewed as it goes, and only reaches the desk when it
@@ -24,7 +26,17 @@ pub live held: Handle? = @drag?.gesture.handle()
 
 fn change(make_change: fn(edit Desk)) {
   drop_preview()
-  make_change(edit @desk)
+  @history.change(edit @desk, make_change)
+}
+
+pub fn step_back() {
+  drop_preview()
+  @history.undo(edit @desk)
+}
+
+pub fn step_forward() {
+  drop_preview()
+  @history.redo(edit @desk)
 }
 
 fn adjust(make_change: fn(edit Profile)) { change(it => make_change(edit it.sounding.adjusted)) }
