@@ -61,6 +61,11 @@ main {
   height: clamp(26rem, 100dvh - 12.25rem, 56rem);
 }
 
+.readings { border: 0; border-radius: 0 }
+.guide { padding: 0.5rem }
+.guide p { margin-top: 0.8rem; font-size: 0.88rem; color: var(--muted-foreground) }
+.guide strong { color: var(--foreground) }
+
 @media (width < 60rem) {
   main { grid-template-columns: minmax(0, 1fr); padding-inline: 0.5rem }
   .stage { grid-template-columns: minmax(0, 1fr) 20%; height: clamp(22rem, 58svh, 40rem) }

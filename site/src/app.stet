@@ -1,6 +1,9 @@
+import widgets/toasts
 import widgets/tooltips
 import ./chart { Chart, Legend }
+import ./guide { Guide }
 import ./keys
+import ./readings_table { ReadingsTable }
 import ./report { Report }
 import ./sky { Sky }
 import ./state
@@ -22,6 +25,12 @@ view Page() {
       <Legend/>
     </section>
     <div class="sidebar"><Report/><SurfaceAir frame={chart.frame}/></div>
+    <section class="panel" aria-labelledby="readings-title">
+      <div class="caption"><h2 id="readings-title">"The readings"</h2></div>
+      <ReadingsTable/>
+    </section>
+    <Guide/>
+    <toasts.ToastList/>
     <tooltips.Tooltips/>
   </main>
 }

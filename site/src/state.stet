@@ -39,7 +39,9 @@ pub fn step_forward() {
   @history.redo(edit @desk)
 }
 
-fn adjust(make_change: fn(edit Profile)) { change(it => make_change(edit it.sounding.adjusted)) }
+pub fn adjust(make_change: fn(edit Profile)) {
+  change(it => make_change(edit it.sounding.adjusted))
+}
 
 pub fn open(day: Sample) { change(it => it.open(day)) }
 

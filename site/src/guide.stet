@@ -1,0 +1,28 @@
+import ./fate { starting_energy, towering_depth }
+
+pub view Guide() {
+  <section class="guide" aria-labelledby="guide-title">
+    <h2 id="guide-title">"How to read it"</h2>
+    <p>
+      <strong>"The chart leans. "</strong>
+      "Each slanted line is one temperature, and the blue one is freezing. Heights are above the "
+      "ground. Drag a dot sideways, or a grip at the right up and down. The arrow keys work too."
+    </p>
+    <p>
+      <strong>"The bubble is surface air. "</strong>
+      "It cools by 9.8° for each kilometer that it rises, until it saturates at the cloud base. "
+      "Above that, condensing water warms it, so it cools more slowly."
+    </p>
+    <p>
+      <strong>"Orange lifts it, and blue holds it down. "</strong>
+      "It leaves the ground with {starting_energy} J/kg, spends that where it's colder than the air, "
+      "and earns more where it's a warm cloud. It has broken through if its cloud is "
+      "{towering_depth / 1000} km deep, or if it's still climbing where the readings end."
+    </p>
+    <p>
+      <strong>"It never mixes with the air around it. "</strong>
+      "So the only dew point that changes its path is the one at the ground. Real clouds take in "
+      "dry air, and are weaker and shorter than these."
+    </p>
+  </section>
+}

@@ -1,0 +1,18 @@
+input { width: 4.75rem; min-height: 1.75rem; padding-block: 0; text-align: right; font-variant-numeric: tabular-nums }
+small { margin-left: 0.5rem; color: var(--muted-foreground) }
+
+.bubble {
+  display: inline-block;
+  min-width: 3.4rem;
+  padding: 0.1rem 0.45rem;
+  border-radius: 0.35rem;
+  text-align: right;
+  font-variant-numeric: tabular-nums;
+}
+
+.warm { background: color-mix(in srgb, var(--warm) 40%, transparent) }
+.cold { background: color-mix(in srgb, var(--cold) 28%, transparent) }
+
+@media (width < 40rem) {
+  input { width: 3.9rem; padding-inline: 0.3rem }
+}

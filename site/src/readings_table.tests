@@ -1,0 +1,64 @@
+import test_tabs { BrowserTab, css, open_tab }
+import ./screen { drag, reading }
+
+with test_tabs
+
+fn enter(tab: BrowserTab, field: Str, text: Str) {
+  tab.type(field, text)
+  tab.press("enter")
+}
+
+fn row(tab: BrowserTab, index: Int) -> Text {
+  ["height", "temperature", "dew point"].map(name => tab.value("Level {index} {name}")).join(" ")
+}
+
+test "the table and the chart follow each other" {
+  tab = open_tab("/")
+  drag(tab, 3000, 8.9, 5.0)
+  expect row(tab, 5) == "3000 5.0 -4.8" and tab.texts(css("td small")) == ["was 8.9"]
+  enter(tab, "Level 5 dew point", "-12.3")
+  expect reading(tab, "Dew point at 3,000 m") == "-12.3 °C"
+}
+
+test "the bubble's temperatures are the reference's, and are marked where it's cold" {
+  tab = open_tab("/")
+  expect tab.texts(css("td .bubble"))[7..] == ["9.0", "12.6", "15.2", "16.9", "22.6", "26.5"]
+  expect tab.texts(css("td .bubble.cold"))[2..] == ["12.6", "15.2"]
+}
+
+test "an entry that would break a rule stops at the limit, and says why" {
+  tab = open_tab("/")
+  for _ in 0..2 {
+    enter(tab, "Level 1 dew point", "40")
+    enter(tab, "Level 1 height", "5000")
+    expect row(tab, 1) == "1199 22.4 22.4"
+  }
+
+  expect tab.is_visible("The dew point can't be above the temperature.")
+  expect tab.is_visible("A level has to stay between its neighbors.")
+}
+
+test "an entry that isn't a temperature changes nothing" {
+  tab = open_tab("/")
+  for text in ["", "warm", "99", "1e999"] {
+    tab.type("Level 1 temperature", text)
+    tab.press("tab")
+    expect row(tab, 1) == "400 22.4 18.8" and tab.is_disabled("Undo")
+  }
+}
+
+test "restoring brings back every reading after levels are added, removed, moved and changed" {
+  tab = open_tab("/")
+  original = List.filled_by(13, index => row(tab, index))
+  tab.click("Add a level above 400 m")
+  expect row(tab, 2) == "800 19.2 17.0"
+  tab.click("Remove the level at 1,600 m")
+  tab.click("Remove the level at 1,200 m")
+  expect row(tab, 3) == "2200 15.0 1.2"
+  enter(tab, "Level 3 height", "2500")
+  enter(tab, "Level 0 temperature", "3")
+
+  tab.click("Restore morning")
+  expect List.filled_by(13, index => row(tab, index)) == original
+  expect tab.count(css("td .bubble")) == 13
+}
