@@ -8,7 +8,7 @@ import ./report { Report }
 import ./sky { Sky }
 import ./state
 import ./surface { SurfaceAir }
-import ./toolbar { ToolPicker, Toolbar }
+import ./toolbar { DownloadButton, ToolPicker, Toolbar }
 
 view Page() {
   <main on.keydown={keys.press(event)}>
@@ -20,13 +20,18 @@ view Page() {
       <Toolbar/>
     </header>
     <section class="panel" aria-label="Chart">
-      <div class="caption"><p>{state.desk.day.story}</p><ToolPicker/></div>
+      <div class="caption">
+        <p>
+          {state.desk.day?.story else "These are your own readings, which stay on this device."}
+        </p>
+        <ToolPicker/>
+      </div>
       <div class="stage"><Chart/><Sky frame={chart.frame}/></div>
       <Legend/>
     </section>
     <div class="sidebar"><Report/><SurfaceAir frame={chart.frame}/></div>
     <section class="panel" aria-labelledby="readings-title">
-      <div class="caption"><h2 id="readings-title">"The readings"</h2></div>
+      <div class="caption"><h2 id="readings-title">"The readings"</h2><DownloadButton/></div>
       <ReadingsTable/>
     </section>
     <Guide/>

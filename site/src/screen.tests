@@ -62,3 +62,9 @@ pub fn drag(tab: BrowserTab, height: Int, from: F64, to: F64) {
   hold_and_move(tab, height, from, to)
   tab.pointer_up()
 }
+
+pub fn import_readings(tab: BrowserTab, text: Str) {
+  tab.click("Import")
+  tab.type(css("#readings-text"), text)
+  tab.click("Use these")
+}

@@ -1,12 +1,11 @@
 // What the page knows, and the only ways to change it.
 import extra/undo
-import ./desk { Desk }
+import ./desk { Day, Desk }
 import ./forecast { Forecast }
 import ./frame { Frame, Point }
 import ./gesture { Gesture, Tool }
 import ./handle { Handle }
 import ./profile { Curve, Profile, Temperature, nearest_temperature, to_float }
-import ./samples { Sample }
 
 data Drag { pointer_id: Int, gesture: Gesture }
 
@@ -43,7 +42,9 @@ pub fn adjust(make_change: fn(edit Profile)) {
   change(it => make_change(edit it.sounding.adjusted))
 }
 
-pub fn open(day: Sample) { change(it => it.open(day)) }
+pub fn open(day: Day) { change(it => it.open(day)) }
+
+pub fn open_own(readings: Profile) { change(it => it.open_own(readings)) }
 
 pub fn restore() { change(it => it.sounding.restore()) }
 

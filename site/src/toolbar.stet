@@ -1,12 +1,16 @@
 // The controls above the chart.
+import browser
 import icons { Icon }
 import ./gesture { Tool }
+import ./import_dialog { ImportDialog }
+import ./readings_text { write_readings }
 import ./samples { Sample }
 import ./state
 
 pub view Toolbar() {
   <div class="row">
     <DayPicker/>
+    <ImportButton/>
     <button
       class="icon"
       aria-label="Undo"
@@ -34,7 +38,24 @@ pub view Toolbar() {
 view DayPicker() {
   <select aria-label="Sounding" value={state.desk.day} on.change={state.open(value)}>
     for sample in Sample.all { <option value={sample.name}>{sample.title}</option> }
+    if state.desk.has_own() { <option value="">"Your readings"</option> }
   </select>
+}
+
+view ImportButton() {
+  var is_open = false
+
+  <button on.click={@is_open = true}><Icon name={icons.upload}/>"Import"</button>
+  if @is_open { <ImportDialog on.close={@is_open = false}/> }
+}
+
+pub view DownloadButton() {
+  <button
+    class="small end"
+    on.click={Files.download(File([write_readings(state.profile)], "sounding.csv"))}
+  >
+    <Icon name={icons.download}/>"Download"
+  </button>
 }
 
 pub view ToolPicker() {

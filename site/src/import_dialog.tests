@@ -1,0 +1,46 @@
+import test_tabs { css, open_tab, role }
+import ./screen { figure, headline, import_readings, note, reading }
+
+with test_tabs
+
+test "imported readings are the morning that restoring brings back" {
+  tab = open_tab("/")
+  import_readings(tab, "100,21.3,14.7\n1100,13.9,8.1")
+  tab.type("Surface temperature", "5")
+  tab.type("Sounding", "Winter fog")
+  tab.type("Sounding", "Your readings")
+  expect reading(tab, "Dew point at 0 m") == "5.0 °C"
+
+  tab.click("Restore morning")
+  expect reading(tab, "Dew point at 0 m") == "14.7 °C"
+    and reading(tab, "Temperature at 1,000 m") == "13.9 °C"
+}
+
+test "a mistake is pointed out, and the text is kept if the dialog is closed" {
+  tab = open_tab("/")
+  import_readings(tab, "0,20,10\n500,15,16")
+  expect tab.has_text(role(:alert), "Line 2: The dew point can't be above the temperature.")
+  tab.press("escape")
+  expect tab.is_disabled("Undo")
+  tab.click("Import")
+  expect tab.value(css("#readings-text")) == "0,20,10\n500,15,16"
+}
+
+test "the top is unknown if the readings end in buoyant air above a lid" {
+  tab = open_tab("/")
+  import_readings(tab, "0,26,16\n500,28,10\n5000,-20,-30")
+  expect headline(tab) == "It stalls in clear air" and figure(tab, "cloud_top") == "Unknown"
+  expect note(tab, "cloud_top") == "Still buoyant at the highest reading, past the lid"
+}
+
+test "a file can be opened, adjusted and downloaded" {
+  tab = open_tab("/")
+  tab.add_file("noon.csv", "text/csv", "\u{feff}100,21.3,14.7\n1100,13.9,8.1".bytes)
+  tab.click("Import")
+  tab.type(css("input[type=file]"), "noon.csv")
+  tab.click("Use these")
+  tab.type("Surface temperature", "25")
+  tab.click("Download")
+  expect tab.downloads()[0].body
+    == "height_m,temperature_c,dew_point_c\n100,25.0,14.7\n1100,13.9,8.1\n".bytes
+}
