@@ -1,4 +1,5 @@
 // The sounding that's open, and the others that the forecaster has worked on.
+import json { Json }
 import ./profile { Profile }
 import ./samples { Sample }
 import ./sounding { Sounding }
@@ -7,6 +8,7 @@ import ./sounding { Sounding }
 pub type Day = Sample?
 
 pub type Desk { pub readonly day: Day, pub sounding: Sounding, set_aside: Map<Day, Sounding> }
+pub Desk is Json
 
 pub fn Desk.new() -> Desk {
   Desk {

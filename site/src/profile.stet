@@ -1,5 +1,6 @@
 // A column of air, as the readings that describe it. Other files can't write a Profile's fields, so
 // its claims hold whatever the page does.
+import json { Json }
 
 pub const coldest: Degrees = -120.0
 pub const hottest: Degrees = 60.0
@@ -46,6 +47,9 @@ pub type Profile { pub readonly elevation: Elevation, pub readonly levels: List<
   claim every level in @levels { level.dew_point <= level.temperature }
   // The levels are in strict height order.
   claim every i in 1..@levels.size { @levels[i - 1].height < @levels[i].height }
+
+// Saved text that breaks those claims is refused as it's read.
+pub Profile is Json
 
 // Returns none if the levels break any of a Profile's rules.
 pub fn Profile.from_levels(elevation: Elevation, levels: [Level]) -> Profile? {

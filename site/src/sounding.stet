@@ -1,8 +1,10 @@
 // A balloon's readings, and the forecaster's adjusted copy of them.
+import json { Json }
 import ./profile { Profile }
 
 // Other files can't write `morning`, and nothing here changes it.
 pub type Sounding { pub readonly morning: Profile, pub adjusted: Profile }
+pub Sounding is Json
 
 pub fn Sounding.new(readings: Profile) -> Sounding {
   claim identical(result.morning, readings) and identical(result.adjusted, readings)

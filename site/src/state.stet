@@ -1,4 +1,5 @@
 // What the page knows, and the only ways to change it.
+import storage
 import extra/undo
 import ./desk { Day, Desk }
 import ./forecast { Forecast }
@@ -9,7 +10,8 @@ import ./profile { Curve, Profile, Temperature, nearest_temperature, to_float }
 
 data Drag { pointer_id: Int, gesture: Gesture }
 
-pub var desk = Desk()
+live saved = storage.slot("desk", Desk(), on.outside_change: follow_other_tab())
+
 pub var history = undo.History<Desk>.new(max_steps: 200)
 pub var tool = Tool.move
 
@@ -18,25 +20,30 @@ pub var tool = Tool.move
 var drag: Drag? = none
 var slider_draft: Profile? = none
 
+pub live desk = @saved.value
 pub live sounding = @desk.sounding
 pub live profile = @drag?.gesture.draft else @slider_draft else @sounding.adjusted
 pub live forecast = Forecast(@profile)
 pub live held: Handle? = @drag?.gesture.handle()
 
-fn change(make_change: fn(edit Desk)) {
+// Undo would otherwise erase the other tab's work.
+fn follow_other_tab() {
   drop_preview()
-  @history.change(edit @desk, make_change)
+  @history.clear()
 }
 
-pub fn step_back() {
+fn save(edit_desk: fn(edit Desk)) {
   drop_preview()
-  @history.undo(edit @desk)
+  var edited = copy @desk
+  edit_desk(edit edited)
+  @saved.set(edited)
 }
 
-pub fn step_forward() {
-  drop_preview()
-  @history.redo(edit @desk)
-}
+fn change(make_change: fn(edit Desk)) { save(it => @history.change(edit it, make_change)) }
+
+pub fn step_back() { save(it => @history.undo(edit it)) }
+
+pub fn step_forward() { save(it => @history.redo(edit it)) }
 
 pub fn adjust(make_change: fn(edit Profile)) {
   change(it => make_change(edit it.sounding.adjusted))
