@@ -34,6 +34,10 @@ main {
 
 .masthead h1 { font-size: 1.7rem; line-height: 1.1 }
 
+.toolbar { --gap: 0.4rem }
+.toolbar > button { border: 1px solid var(--border) }
+.toolbar > button:not(:hover) { background: var(--card) }
+
 .panel {
   overflow: clip;
   border: 1px solid var(--border);
@@ -41,7 +45,7 @@ main {
   background: var(--card);
 }
 
-.sidebar { display: grid; align-content: start; gap: 1rem }
+.sidebar { display: grid; grid-template-rows: 1fr auto; gap: 1rem }
 
 .caption {
   display: flex;
@@ -52,6 +56,7 @@ main {
   border-bottom: 1px solid var(--border);
 }
 
+.caption h2 { margin: 0 }
 .caption p { flex: 1 1 16rem; margin: 0; font-size: 0.85rem; line-height: 1.3 }
 
 /* The sky stands beside the chart, and shares its scale of heights. */
@@ -62,6 +67,9 @@ main {
 }
 
 .readings { border: 0; border-radius: 0 }
+.readings :is(th, td):first-child { padding-left: 1rem }
+.readings :is(th, td):last-child { padding-right: 0.75rem }
+
 .guide { padding: 0.5rem }
 .guide p { margin-top: 0.8rem; font-size: 0.88rem; color: var(--muted-foreground) }
 .guide strong { color: var(--foreground) }
@@ -69,4 +77,13 @@ main {
 @media (width < 60rem) {
   main { grid-template-columns: minmax(0, 1fr); padding-inline: 0.5rem }
   .stage { grid-template-columns: minmax(0, 1fr) 20%; height: clamp(22rem, 58svh, 40rem) }
+}
+
+/* A phone leaves out the bubble's column, to keep each row's buttons in sight. */
+@media (width < 40rem) {
+  .readings table { min-width: 0 !important; table-layout: auto }
+  .readings :is(col, th) { width: auto !important }
+  .readings :is(th, td) { padding-inline: 0.25rem }
+  .readings th, .readings th * { white-space: normal }
+  .readings :is(th, td):nth-child(4) { display: none }
 }

@@ -7,7 +7,7 @@ pub fn puffs(middle: F64, width: F64, base: F64, top: F64) -> List<Puff> {
   radius = ((base - top) * 0.7).clamp(width / 14.0, width / 5.5)
   var found = List<Puff>(), y = top + radius, row = 0
   while row == 0 or y < base + radius / 2.0 {
-    sway = wobble(row, 0) * radius * 0.45
+    sway = wobble(row, 0) * radius * 0.3
     for column in [-2, 2, -1, 1, 0] {
       out = F64(column.abs())
       found.push(Puff {

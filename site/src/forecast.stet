@@ -27,6 +27,11 @@ pub fn Forecast.new(profile: Profile) -> Forecast {
     result.cloud_top == :unknown
   }
 
+  // Otherwise a cloud that settles has its top reported.
+  claim if not result.is_buoyant_at_top() and result.fate is :cloud(_, top) | :towers(_, top) {
+    result.cloud_top == :at(top)
+  }
+
   // A cloud top is never made up for air that wasn't measured.
   claim if result.cloud_top is :at(top) { top <= profile.highest().height }
 

@@ -15,11 +15,19 @@
 
 .dot { cursor: ew-resize }
 .dot::before {
-  width: 11px;
-  height: 11px;
+  width: 13px;
+  aspect-ratio: 1;
   border-radius: 50%;
   background: var(--curve);
-  box-shadow: 0 0 0 2px var(--card);
+  box-shadow: 0 0 0 1.5px var(--card);
+}
+
+/* This one is smaller, so that both show where the air is saturated. It's hollow for people who
+   can't tell red from green. */
+.dot.curve-dew_point::before {
+  width: 10px;
+  background: var(--card);
+  box-shadow: inset 0 0 0 2.5px var(--curve);
 }
 
 .grip { cursor: ns-resize }

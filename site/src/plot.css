@@ -18,5 +18,6 @@ polyline { fill: none; stroke: var(--curve); stroke-linejoin: round; stroke-line
 
 .marker { stroke: var(--muted-foreground); stroke-dasharray: 2 3 }
 .marker-label { font-weight: 600; fill: var(--foreground); stroke: var(--card); stroke-width: 3; paint-order: stroke }
+.high { text-anchor: end }
 .breakthrough { fill: var(--breakthrough) }
 .bubble { fill: var(--card); fill-opacity: 0.7; stroke: var(--foreground); stroke-width: 2 }

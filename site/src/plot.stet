@@ -114,11 +114,18 @@ view Markers(frame: Frame) {
   }
 }
 
+// The curves lean left near the top of the chart, so a label there goes on the right.
 view Marker(frame: Frame, height: Height, name: Str, label_offset: F64) {
   y = frame.y(height)
+  is_high = y < frame.bottom() / 4.0
 
   <line class="marker marker-{name}" x1={left} y1={y} x2={frame.extent.width} y2={y}/>
-  <text class="marker-label" x={left + 4.0} y={y + label_offset}>
+  <text
+    class="marker-label"
+    class.high={is_high}
+    x={if is_high { frame.right() } else { left + 4.0 }}
+    y={y + label_offset}
+  >
     "Cloud {name} {wording.meters(height)}"
   </text>
 }

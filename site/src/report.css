@@ -1,3 +1,5 @@
+section { display: grid; grid-template-rows: auto 1fr }
+
 .verdict { padding: 0.8rem 1rem; color: white; background: #1f66a8; transition: background 0.4s }
 .verdict.stormy { background: #3a3563 }
 h2 { font-size: 1.35rem; color: inherit }
@@ -7,7 +9,7 @@ h2 { font-size: 1.35rem; color: inherit }
 .note { min-height: 2lh; font-size: 0.75rem; line-height: 1.25; color: var(--muted-foreground) }
 
 dl { display: grid; grid-template-columns: 1fr 1fr; gap: 1px; margin: 0; background: var(--border) }
-dl > div { display: block; padding: 0.5rem 1rem; background: var(--card) }
+dl > div { display: block; align-content: center; padding: 0.5rem 1rem; background: var(--card) }
 dt { font-size: 0.8rem; font-weight: 600; color: var(--muted-foreground) }
 dd { margin: 0 }
 .value { font-size: 1.35rem; font-weight: 650; line-height: 1.3; font-variant-numeric: tabular-nums }

@@ -20,7 +20,7 @@ svg, #sky::before { position: absolute; inset: 0; width: 100%; height: 100% }
 .fog { fill: white; opacity: 0.85; filter: blur(4px) }
 .rain { stroke: #48567e; stroke-width: 1.3; stroke-dasharray: 8 7; opacity: 0.6 }
 .lightning { fill: #fff3a8; filter: drop-shadow(0 0 4px #ffe066) }
-.unknown { font: 700 2.2rem var(--font-heading); fill: white; text-anchor: middle }
+.unknown { font: 700 2.2rem var(--font-heading); fill: white; stroke: #1a2450; stroke-width: 4; paint-order: stroke; text-anchor: middle }
 
 @media (prefers-reduced-motion: no-preference) {
   .rain { animation: fall 0.4s linear infinite }

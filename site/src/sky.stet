@@ -30,7 +30,7 @@ pub view Sky(frame: Frame) {
       <Hills ground={frame.bottom()}/>
       <Weather frame={frame} fate={fate} reached={bubble.parcel.height}/>
       if state.forecast.cloud_top == :unknown {
-        <text class="unknown" x={@middle} y="44">"?"</text>
+        <text class="unknown" x={@middle} y="72">"?"</text>
       }
       <rect class="ground" y={frame.bottom()} width={@width} height="40"/>
       <circle class="bubble" cx={@middle} cy={frame.y(bubble.parcel.height)} r="8"/>
@@ -84,10 +84,10 @@ view Paints() {
       <stop offset="0.1" stop-color="#ffffff"/>
       <stop offset="0.7" stop-color="#a9b7d0"/>
     </linearGradient>
-    <filter id="billow" filterUnits="userSpaceOnUse">
-      <feTurbulence type="fractalNoise" baseFrequency="0.06" numOctaves="3"/>
+    <filter id="billow" filterUnits="userSpaceOnUse" x="-140" width={max(@width, 140.0) + 140.0}>
+      <feTurbulence type="fractalNoise" baseFrequency="0.06" numOctaves="2"/>
       <feDisplacementMap in="SourceGraphic" scale={@width / 16.0}/>
-      <feGaussianBlur stdDeviation="0.6"/>
+      <feGaussianBlur stdDeviation="0.9"/>
     </filter>
     <mask id="fading"><rect width="100%" height="100%" fill="url(#fade)"/></mask>
   </defs>
@@ -100,7 +100,7 @@ view Hills(ground: F64) {
 
 // A deeper cloud lets less light through, so its underside is darker.
 view Cloud(base: F64, top: F64) {
-  puffs = cloud.puffs(@middle, @width * 0.66, base, top)
+  puffs = cloud.puffs(@middle, @width * 0.6, base, top)
 
   <clipPath id="above-base"><rect width={@width} height={base}/></clipPath>
   <clipPath id="outline">
@@ -113,7 +113,7 @@ view Cloud(base: F64, top: F64) {
     <rect
       y={top}
       width={@width}
-      height={base - top}
+      height={base - top + 12.0}
       fill="url(#underside)"
       opacity={((base - top) / 400.0).clamp(0.2, 0.85)}
       clip-path="url(#outline)"

@@ -6,10 +6,16 @@ import ./profile { Curve, nearest_temperature, to_float }
 import ./state
 import ./wording
 
+// On a phone, the chart may have been scrolled out of sight.
+fn release() {
+  Window.scroll_into_view("chart")
+  bubble.release()
+}
+
 pub view SurfaceAir(frame: Frame) {
   <section class="panel" aria-label="Surface air">
     for curve in Curve.all { <SurfaceSlider curve={curve} frame={frame}/> }
-    <button class="primary" on.click={bubble.release()}>
+    <button class="primary" on.click={release()}>
       <Icon name={icons.circle_arrow_up}/>"Release a bubble"
     </button>
     <p id="bubble-readout">{wording.describe_bubble(bubble.parcel)}</p>

@@ -8,7 +8,7 @@ import ./samples { Sample }
 import ./state
 
 pub view Toolbar() {
-  <div class="row">
+  <div class="row toolbar">
     <DayPicker/>
     <ImportButton/>
     <button
@@ -29,8 +29,13 @@ pub view Toolbar() {
     >
       <Icon name={icons.redo_2}/>
     </button>
-    <button disabled={not state.sounding.is_adjusted()} on.click={state.restore()}>
-      <Icon name={icons.sunrise}/>"Restore morning"
+    <button
+      aria-label="Restore morning"
+      disabled={not state.sounding.is_adjusted()}
+      on.click={state.restore()}
+    >
+      <Icon name={icons.sunrise} class="wide-only"/>
+      <span>"Restore"<span class="wide-only">" morning"</span></span>
     </button>
   </div>
 }
@@ -45,7 +50,9 @@ view DayPicker() {
 view ImportButton() {
   var is_open = false
 
-  <button on.click={@is_open = true}><Icon name={icons.upload}/>"Import"</button>
+  <button aria-label="Import" on.click={@is_open = true}>
+    <Icon name={icons.upload}/><span class="wide-only">"Import"</span>
+  </button>
   if @is_open { <ImportDialog on.close={@is_open = false}/> }
 }
 
