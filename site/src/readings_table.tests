@@ -62,3 +62,10 @@ test "restoring brings back every reading after levels are added, removed, moved
   expect List.filled_by(13, index => row(tab, index)) == original
   expect tab.count(css("td .bubble")) == 13
 }
+
+test "an entry that's left half typed is kept when a drag begins" {
+  tab = open_tab("/")
+  tab.type("Level 1 temperature", "21.0")
+  drag(tab, 0, 26.5, 30.0)
+  expect row(tab, 0) == "0 30.0 20.0" and row(tab, 1) == "400 21.0 18.8"
+}

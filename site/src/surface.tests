@@ -43,3 +43,16 @@ test "a bubble in flight follows a change of day" {
   // By 224 m the bubble has cooled 2.2 degrees, and the air has warmed 1.2.
   expect tab.is_visible("At 220 m it's clear, and 3.4° colder than the air.")
 }
+
+test "a slider that's dragged to its end is kept, as one step to undo" {
+  slider = each("Surface temperature", "Surface dew point")
+  tab = open_tab("/")
+  box = tab.bounding_box(slider)
+  tab.point_at(slider, box.width * 0.7, box.height / 2.0)
+  tab.pointer_down()
+  for share in [0.8, 0.9, 1.1] { tab.point_at(slider, box.width * share, box.height / 2.0) }
+  tab.pointer_up()
+  expect tab.is_enabled("Restore morning")
+  tab.click("Undo")
+  expect tab.is_disabled("Restore morning") and reading(tab, "Dew point at 0 m") == "20.0 °C"
+}
