@@ -132,3 +132,16 @@ test "a dew point that's drawn from the ground up stays at or below the temperat
   drawn = ["0", "400", "1,200", "1,600"].map(height => reading(tab, "Dew point at {height} m"))
   expect drawn == ["21.0 °C", "21.0 °C", "16.0 °C", "18.2 °C"]
 }
+
+test "a stroke that doubles back leaves the dew point as it found it" {
+  tab = open_tab("/")
+  tab.click("Draw temperature")
+  point_at(tab, -15.0, 2000)
+  tab.pointer_down()
+  point_at(tab, -15.0, 4000)
+  expect reading(tab, "Dew point at 3,000 m") == "-15.0 °C"
+  point_at(tab, 5.0, 4000)
+  point_at(tab, 5.0, 2000)
+  tab.pointer_up()
+  expect reading(tab, "Dew point at 3,000 m") == "-4.8 °C"
+}

@@ -1,5 +1,6 @@
 import test_tabs { css, open_tab, wait }
-import ./screen { figure, grid_y, headline, note, number, reading }
+import ./frame { Point }
+import ./screen { figure, grid_y, headline, note, number, points, reading }
 
 with test_tabs
 
@@ -15,6 +16,7 @@ test "the reported warmth breaks the lid, and a tenth of a degree less doesn't" 
 
 test "the dew point's slider stops at the temperature" {
   tab = open_tab("/")
+  expect tab.texts(css("label strong")) == ["26.5 °C", "20.0 °C"]
   tab.type("Surface dew point", "35")
   expect reading(tab, "Dew point at 0 m") == "26.5 °C" and tab.value("Surface dew point") == "26.5"
 }
@@ -55,4 +57,15 @@ test "a slider that's dragged to its end is kept, as one step to undo" {
   expect tab.is_enabled("Restore morning")
   tab.click("Undo")
   expect tab.is_disabled("Restore morning") and reading(tab, "Dew point at 0 m") == "20.0 °C"
+}
+
+test "a bubble in flight rides its own path on the chart, level with the one in the sky" {
+  tab = open_tab("/")
+  tab.set_frame_rate(4)
+  tab.type("Sounding", "Tropical coast")
+  tab.click("Release a bubble")
+  wait(3s)
+  center = Point { x: number(tab, "#chart .bubble", "cx"), y: number(tab, "#chart .bubble", "cy") }
+  expect points(tab, ".parcel").any(point => point.distance_to(center) < 3.0)
+  expect center.y == number(tab, "#sky .bubble", "cy") and center.y < grid_y(tab, 3000)
 }
