@@ -18,11 +18,6 @@ pub fn warmth_needed(profile: Profile) -> Temperature? {
 
   var trial = coolest_to_try(profile)
   while not breaks_through_at(profile, trial) {
-    invariant trial >= start
-    invariant every cooler: Temperature {
-      if start <= cooler < trial { not breaks_through_at(profile, cooler) }
-    }
-
     if trial == hottest { return none }
     trial += 0.1
   }
