@@ -7,7 +7,16 @@ import ./sounding { Sounding }
 // A sample, or none for the forecaster's own readings.
 pub type Day = Sample?
 
-pub type Desk { pub readonly day: Day, pub sounding: Sounding, set_aside: Map<Day, Sounding> }
+pub type Desk {
+  pub readonly day: Day,
+  pub readonly sounding: Sounding,
+  set_aside: Map<Day, Sounding>,
+}
+  // Nothing but an import changes any day's morning readings, whether or not that day is open.
+  claim every pub method except [open_own] {
+    every day: Day { @sounding_of(day)?.morning == old @sounding_of(day)?.morning }
+  }
+
 pub Desk is Json
 
 pub fn Desk.new() -> Desk {
@@ -18,7 +27,32 @@ pub fn Desk.new() -> Desk {
   }
 }
 
-pub fn Desk.has_own(self) -> Bool { @day is none or @set_aside.has(none) }
+// What the forecaster would find on opening a day.
+pub spec fn Desk.sounding_of(self, day: Day) -> Sounding? {
+  if day == @day { return @sounding }
+  if @set_aside.get(day) is some(left) { return left }
+  Sounding((try day).readings())
+}
+
+pub fn Desk.has_own(self) -> Bool {
+  claim result == (@sounding_of(none) is not none)
+
+  @day is none or @set_aside.has(none)
+}
+
+pub fn Desk.adjust(edit self, adjusted: Profile) {
+  claim @day == old @day and @sounding.adjusted == adjusted
+  claim identical(@set_aside, old @set_aside)
+
+  @sounding.adjusted = adjusted
+}
+
+pub fn Desk.restore(edit self) {
+  claim @day == old @day and identical(@sounding.adjusted, old @sounding.morning)
+  claim identical(@set_aside, old @set_aside)
+
+  @sounding.restore()
+}
 
 // Opens a day as it was last left. Her own can't be opened until she has imported some.
 pub fn Desk.open(edit self, day: Day) {
@@ -33,6 +67,9 @@ pub fn Desk.open(edit self, day: Day) {
     @day == day and @sounding == left
   }
 
+  claim @day == if day is none and not old @has_own() { old @day } else { day }
+  claim every other: Day { @sounding_of(other) == old @sounding_of(other) }
+
   if day == @day { return }
   if @set_aside.swap_remove(day) is some(left) {
     @switch_to(day, left)
@@ -43,6 +80,8 @@ pub fn Desk.open(edit self, day: Day) {
 
 pub fn Desk.open_own(edit self, readings: Profile) {
   claim @day is none and identical(@sounding.morning, readings)
+  claim identical(@sounding.adjusted, readings)
+  claim every sample: Sample { @sounding_of(sample) == old @sounding_of(sample) }
 
   _ = @set_aside.swap_remove(none)
   @switch_to(none, Sounding(readings))

@@ -4,6 +4,8 @@ import ./profile { Profile }
 
 // Other files can't write `morning`, and nothing here changes it.
 pub type Sounding { pub readonly morning: Profile, pub adjusted: Profile }
+  claim every method { identical(@morning, old @morning) }
+
 pub Sounding is Json
 
 pub fn Sounding.new(readings: Profile) -> Sounding {

@@ -46,14 +46,16 @@ pub fn step_back() { save(it => @history.undo(edit it)) }
 pub fn step_forward() { save(it => @history.redo(edit it)) }
 
 pub fn adjust(make_change: fn(edit Profile)) {
-  change(it => make_change(edit it.sounding.adjusted))
+  var adjusted = copy @sounding.adjusted
+  make_change(edit adjusted)
+  change(it => it.adjust(adjusted))
 }
 
 pub fn open(day: Day) { change(it => it.open(day)) }
 
 pub fn open_own(readings: Profile) { change(it => it.open_own(readings)) }
 
-pub fn restore() { change(it => it.sounding.restore()) }
+pub fn restore() { change(it => it.restore()) }
 
 // A step is a tenth of a degree, or ten meters.
 pub fn nudge(handle: Handle, steps: Int) {
