@@ -10,6 +10,9 @@ import ./state
 import ./surface { SurfaceAir }
 import ./toolbar { DownloadButton, ToolPicker, Toolbar }
 
+// No handler, now or later, saves a desk without going through the rules in change.stet.
+claim never uses Storage.set except [state.make]
+
 view Page() {
   <main on.keydown={keys.press(event)}>
     <header class="masthead">

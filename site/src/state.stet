@@ -1,6 +1,6 @@
 // What the page knows, and the only ways to change it.
 import storage
-import extra/undo
+import ./change { Change, History }
 import ./desk { Day, Desk }
 import ./forecast { Forecast }
 import ./frame { Frame, Point }
@@ -12,7 +12,7 @@ data Drag { pointer_id: Int, gesture: Gesture }
 
 live saved = storage.slot("desk", Desk(), on.outside_change: follow_other_tab())
 
-pub var history = undo.History<Desk>.new(max_steps: 200)
+pub var history = History.new(max_steps: 200)
 pub var tool = Tool.move
 
 // A drag on the chart or of a slider is previewed as it goes, and only reaches the desk when it
@@ -32,30 +32,28 @@ fn follow_other_tab() {
   @history.clear()
 }
 
-fn save(edit_desk: fn(edit Desk)) {
+fn make(change: Change) {
   drop_preview()
   var edited = copy @desk
-  edit_desk(edit edited)
+  change.apply(edit edited, edit @history)
   @saved.set(edited)
 }
 
-fn change(make_change: fn(edit Desk)) { save(it => @history.change(edit it, make_change)) }
+pub fn step_back() { make(:undo) }
 
-pub fn step_back() { save(it => @history.undo(edit it)) }
-
-pub fn step_forward() { save(it => @history.redo(edit it)) }
+pub fn step_forward() { make(:redo) }
 
 pub fn adjust(make_change: fn(edit Profile)) {
-  var adjusted = copy @sounding.adjusted
+  var adjusted = @sounding.adjusted
   make_change(edit adjusted)
-  change(it => it.adjust(adjusted))
+  make(:adjust(adjusted))
 }
 
-pub fn open(day: Day) { change(it => it.open(day)) }
+pub fn open(day: Day) { make(:open(day)) }
 
-pub fn open_own(readings: Profile) { change(it => it.open_own(readings)) }
+pub fn open_own(readings: Profile) { make(:open_own(readings)) }
 
-pub fn restore() { change(it => it.restore()) }
+pub fn restore() { make(:restore) }
 
 // A step is a tenth of a degree, or ten meters.
 pub fn nudge(handle: Handle, steps: Int) {

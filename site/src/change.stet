@@ -1,0 +1,53 @@
+// Every change that the page can make to the desk.
+import extra/undo
+import ./desk { Day, Desk }
+import ./profile { Profile }
+
+pub type History = undo.History<Desk>
+
+// A drag, a stroke, a slider, an arrow key and a table entry all end as an `adjust`.
+pub type Change = adjust(Profile) | restore | open(Day) | open_own(Profile) | undo | redo
+
+pub fn Change.apply(self, edit desk: Desk, edit history: History) {
+  require history.max_steps > 0
+  claim if self is not :open_own(_) | :undo | :redo {
+    every day: Day {
+      desk.sounding_of(day)?.morning == old desk.sounding_of(day)?.morning
+    }
+  }
+
+  claim match self {
+    :adjust(adjusted) => desk.day == old desk.day and desk.sounding.adjusted == adjusted
+    :restore => desk.day == old desk.day and desk.sounding.adjusted == old desk.sounding.morning
+    :open(day) => if old desk.sounding_of(day) is some(left) {
+      desk.day == day and desk.sounding == left
+    }
+    :open_own(readings) => desk.day is none and desk.sounding.morning == readings
+    :undo => identical(desk, undone(old desk, old history))
+    :redo => identical(desk, redone(old desk, old history))
+  }
+
+  // Undo brings back the whole desk from before a change, and redo the one from before an undo.
+  claim if desk != old desk {
+    identical(if self is :undo { redone(desk, history) } else { undone(desk, history) }, old desk)
+  }
+
+  match self {
+    :adjust(adjusted) => history.change(edit desk, it => it.adjust(adjusted))
+    :restore => history.change(edit desk, it => it.restore())
+    :open(day) => history.change(edit desk, it => it.open(day))
+    :open_own(readings) => history.change(edit desk, it => it.open_own(readings))
+    :undo => history.undo(edit desk)
+    :redo => history.redo(edit desk)
+  }
+}
+
+fn undone(take desk: Desk, take history: History) -> Desk {
+  history.undo(edit desk)
+  desk
+}
+
+fn redone(take desk: Desk, take history: History) -> Desk {
+  history.redo(edit desk)
+  desk
+}
