@@ -12,12 +12,21 @@ pub type Desk {
   pub readonly sounding: Sounding,
   set_aside: Map<Day, Sounding>,
 }
+  // A sample's morning is always that sample's readings. Since this is true of every desk, it holds
+  // for one that comes back from any depth of undo, from a reload or from another tab.
+  claim has_right_morning(@day, @sounding)
+  claim every day, sounding in @set_aside { has_right_morning(day, sounding) }
   // Nothing but an import changes any day's morning readings, whether or not that day is open.
   claim every pub method except [open_own] {
     every day: Day { @sounding_of(day)?.morning == old @sounding_of(day)?.morning }
   }
 
 pub Desk is Json
+
+fn has_right_morning(day: Day, sounding: Sounding) -> Bool {
+  sample = day else return true
+  sounding.morning == sample.readings()
+}
 
 pub fn Desk.new() -> Desk {
   Desk {
@@ -49,6 +58,7 @@ pub fn Desk.adjust(edit self, adjusted: Profile) {
 
 pub fn Desk.restore(edit self) {
   claim @day == old @day and identical(@sounding.adjusted, old @sounding.morning)
+  claim if @day is some(sample) { @sounding.adjusted == sample.readings() }
   claim identical(@set_aside, old @set_aside)
 
   @sounding.restore()
@@ -88,6 +98,8 @@ pub fn Desk.open_own(edit self, readings: Profile) {
 }
 
 fn Desk.switch_to(edit self, day: Day, take sounding: Sounding) {
+  proved require has_right_morning(day, sounding)
+
   if day != @day { @set_aside[@day] = @sounding }
   @day = day
   @sounding = sounding

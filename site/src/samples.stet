@@ -10,7 +10,8 @@ pub table Sample | title: Str       | story: Str {
   early_burst    | "Early burst"    | "The balloon burst at 6 km, so nobody knows what the air is like above that."
 }
 
-// Each row is a height above the ground, a temperature and a dew point.
+// Each row is a height above the ground, a temperature and a dew point. A saved desk is only read
+// if its samples' mornings match these, so add a new sample rather than change one.
 pub fn Sample.readings(self) -> Profile {
   match self {
     :loaded_gun => profile_at(360, [

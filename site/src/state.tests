@@ -1,4 +1,4 @@
-import test_tabs { open_tab }
+import test_tabs { BrowserTab, becomes_true, open_tab }
 import ./screen { drag, hold_and_move, import_readings, point_at, reading }
 
 with test_tabs
@@ -57,6 +57,80 @@ test "saved readings that break a rule aren't loaded" {
   tab.store(:local, "desk", stored.replace(good, bad), is_heard: false)
   tab.reload()
   expect reading(tab, "Temperature at 0 m") == "26.5 °C"
+}
+
+test "a saved desk isn't loaded if a sample's morning was altered, whether or not it's open" {
+  tab = open_tab("/")
+  tab.type("Surface temperature", "31")
+  tab.type("Sounding", each("Loaded gun", "Winter fog"))
+  stored = tab.stored(:local, "desk") else panic("nothing was saved")
+  tab.store(
+    :local,
+    "desk",
+    stored.replace(`"temperature":26.5`, `"temperature":26.6`),
+    is_heard: false,
+  )
+  tab.reload()
+  tab.type("Sounding", "Loaded gun")
+  expect reading(tab, "Temperature at 0 m") == "26.5 °C"
+}
+
+fn download(tab: BrowserTab) -> Text {
+  earlier = tab.downloads().size
+  tab.click("Download")
+  expect becomes_true(5s, () => tab.downloads().size > earlier)
+  tab.downloads()[earlier].text()
+}
+
+type Way = drag | stroke | arrow_key | slider | entry | add | remove
+
+// `aloft` is the temperature of the day's level at 3,000 m.
+fn adjust_in_every_way(tab: BrowserTab, aloft: F64) {
+  var seen = Set.of([download(tab)])
+  for way in Way.all {
+    match way {
+      :drag => drag(tab, 3000, aloft, 14.0)
+      :stroke => {
+        tab.click("Draw dew point")
+        point_at(tab, -9.0, 2000)
+        tab.pointer_down()
+        point_at(tab, -9.0, 4000)
+        tab.pointer_up()
+        tab.click("Move dots")
+      }
+      :arrow_key => tab.press_in("Height of level 1", "up")
+      :slider => tab.type("Surface temperature", "12")
+      :entry => {
+        tab.type("Level 1 temperature", "3.3")
+        tab.press("enter")
+      }
+      :add => tab.click("Add a level above 0 m")
+      :remove => tab.click("Remove the level at 3,000 m")
+    }
+
+    seen.add(download(tab))
+  }
+
+  expect seen.size == Way.all.size + 1
+}
+
+test "after every kind of change, restoring downloads the very file that a day began with" {
+  set_time_limit(120s)
+  own = "height_m,temperature_c,dew_point_c\n100,21.3,14.7\n1100,13.9,8.1\n3100,2.5,-6.0\n9100,-40.1,-52.0\n"
+  tab = open_tab("/")
+  sample = download(tab)
+  adjust_in_every_way(tab, 8.9)
+  import_readings(tab, own)
+  adjust_in_every_way(tab, 2.5)
+
+  import_readings(tab, "0,9,5\n500,8,5")
+  for button in ["Undo", "Undo", "Undo", "Redo"] { tab.click(button) }
+  tab.reload()
+  for (day, morning) in [("Loaded gun", sample), ("Your readings", own)] {
+    tab.type("Sounding", day)
+    tab.click("Restore morning")
+    expect download(tab) == morning
+  }
 }
 
 test "two tabs show the same desk, and one can't undo or drag over the other's work" {
