@@ -3,7 +3,7 @@ import ./state
 import ./wording { Figure }
 
 pub view Report() {
-  verdict = wording.verdict(state.forecast.fate)
+  verdict = wording.verdict(state.forecast)
 
   <section class="panel" aria-label="Forecast">
     <div class="verdict" class.stormy={state.forecast.fate.breaks_through()}>

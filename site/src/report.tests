@@ -1,5 +1,5 @@
-import test_tabs { css, open_tab }
-import ./screen { figure, headline, note }
+import test_tabs { BrowserTab, css, open_tab }
+import ./screen { figure, headline, import_readings, note }
 
 with test_tabs
 
@@ -41,4 +41,52 @@ test "the top is unknown when the balloon burst below it" {
   tab.type("Sounding", "Early burst")
   expect headline(tab) == "It keeps climbing" and figure(tab, "cloud_top") == "Unknown"
   expect note(tab, "cloud_top") == "Still buoyant at the highest reading"
+}
+
+// Loaded gun, up to its reading at 5,600 m.
+const cut_off = """
+  360,26.5,20.0
+  760,22.4,18.8
+  1560,16.0,15.2
+  1960,18.2,6.0
+  2560,15.0,1.2
+  3360,8.9,-4.8
+  4560,-0.8,-13.5
+  5960,-11.4,-24.0
+  """
+
+// The figure, its note, the chart and the sky each say something about the top.
+fn expect_unknown_past_lid(tab: BrowserTab) {
+  expect figure(tab, "cloud_top") == "Unknown"
+  expect note(tab, "cloud_top") == "Still buoyant at the highest reading, past the lid"
+  expect tab.count(css(".marker-top")) == 0 and tab.count(css(".marker-label")) == 1
+  expect tab.count(css("#sky .unknown")) == 1 and tab.count(css("#sky .cloud")) == 1
+}
+
+test "a shallow cloud under a lid has no known top while the parcel is buoyant at the highest reading" {
+  tab = open_tab("/")
+  import_readings(tab, cut_off)
+  expect tab.texts(css(".verdict *")) == [
+    "It makes a cloud, then stalls",
+    "The bubble saturates at 820 m, but warmer air stops it at 1,290 m.",
+  ]
+  expect_unknown_past_lid(tab)
+
+  // In air this warm, the parcel gets to 5,600 m at between -4.3 and -4.2 degrees.
+  tab.type("Level 7 temperature", "-4.2")
+  tab.press("enter")
+  expect figure(tab, "cloud_top") == "1,290 m"
+  expect tab.texts(css(".marker-label")) == ["Cloud base 820 m", "Cloud top 1,290 m"]
+  expect tab.count(css(".marker-top")) == 1 and tab.count(css("#sky .unknown")) == 0
+
+  tab.press_in("Temperature at 5,600 m", "left")
+  expect_unknown_past_lid(tab)
+}
+
+test "a tower under a lid isn't given a top either, while the parcel is buoyant above that" {
+  tab = open_tab("/")
+  import_readings(tab, "0,28,20\n1000,18,15\n4500,1,-10\n5000,20,-10\n6000,10,-20\n9000,-40,-50")
+  expect_unknown_past_lid(tab)
+  expect tab.texts(css(".verdict p"))
+    == ["The bubble breaks through, but warmer air stops it at 4,520 m."]
 }

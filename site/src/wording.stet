@@ -1,5 +1,4 @@
 // Puts a forecast into words.
-import ./fate { Fate }
 import ./forecast { Forecast }
 import ./parcel { Parcel }
 import ./profile { Height, Temperature, hottest }
@@ -19,8 +18,8 @@ pub fn meters(height: Height) -> Text { "{((height + 5) / 10 * 10).with_commas()
 
 fn joules(energy: F64) -> Text { "{energy.round().to_int_clamped().with_commas()} J/kg" }
 
-pub fn verdict(fate: Fate) -> Verdict {
-  (headline, detail): (Text, Text) = match fate {
+pub fn verdict(forecast: Forecast) -> Verdict {
+  (headline, detail): (Text, Text) = match forecast.fate {
     :stalls(height) => (
       "It stalls in clear air",
       "The bubble stops at {meters(height)}, before its moisture condenses.",
@@ -32,6 +31,11 @@ pub fn verdict(fate: Fate) -> Verdict {
     :cloud(base, top) => (
       "It makes a cloud, then stalls",
       "The bubble saturates at {meters(base)}, but warmer air stops it at {meters(top)}.",
+    )
+    // To say how tall the cloud is would report a top that's unknown.
+    :towers(_, height) if forecast.cloud_top == :unknown => (
+      "It keeps climbing",
+      "The bubble breaks through, but warmer air stops it at {meters(height)}.",
     )
     :towers(base, top) => (
       "It keeps climbing",
