@@ -27,6 +27,10 @@ pub fn Forecast.new(profile: Profile) -> Forecast {
     result.cloud_top == :unknown
   }
 
+  claim result.is_buoyant_at_top()
+    == (result.path.last() is some(last)
+      and last.temperature > to_float(profile.levels[profile.levels.size - 1].temperature))
+
   // Otherwise a cloud that settles has its top reported.
   claim if not result.is_buoyant_at_top() and result.fate is :cloud(_, top) | :towers(_, top) {
     result.cloud_top == :at(top)
@@ -34,6 +38,11 @@ pub fn Forecast.new(profile: Profile) -> Forecast {
 
   // A cloud top is never made up for air that wasn't measured.
   claim if result.cloud_top is :at(top) { top <= profile.highest().height }
+  claim if result.fate is :escapes(_, _) { result.cloud_top == :unknown }
+
+  // The path and the verdict are those of this very profile.
+  claim identical(result.path, lift(profile)) and result.fate == fate_of(profile)
+  claim result.warmth_needed == breakthrough.warmth_needed(profile)
 
   path = lift(profile)
   layers = layers_of(path)

@@ -19,6 +19,11 @@ pub fn meters(height: Height) -> Text { "{((height + 5) / 10 * 10).with_commas()
 fn joules(energy: F64) -> Text { "{energy.round().to_int_clamped().with_commas()} J/kg" }
 
 pub fn verdict(forecast: Forecast) -> Verdict {
+  // While the top is unknown, a deep cloud's verdict says only where the bubble stops.
+  claim if forecast.cloud_top == :unknown and forecast.fate is :towers(_, height) {
+    result.detail == "The bubble breaks through, but warmer air stops it at {meters(height)}."
+  }
+
   (headline, detail): (Text, Text) = match forecast.fate {
     :stalls(height) => (
       "It stalls in clear air",
@@ -32,7 +37,6 @@ pub fn verdict(forecast: Forecast) -> Verdict {
       "It makes a cloud, then stalls",
       "The bubble saturates at {meters(base)}, but warmer air stops it at {meters(top)}.",
     )
-    // To say how tall the cloud is would report a top that's unknown.
     :towers(_, height) if forecast.cloud_top == :unknown => (
       "It keeps climbing",
       "The bubble breaks through, but warmer air stops it at {meters(height)}.",
@@ -55,6 +59,9 @@ pub fn verdict(forecast: Forecast) -> Verdict {
 }
 
 pub fn Figure.value(self, forecast: Forecast) -> Text {
+  claim if self == :cloud_top { (result == "Unknown") == (forecast.cloud_top == :unknown) }
+  claim if self == :cloud_top and forecast.cloud_top is :at(top) { result == meters(top) }
+
   match self {
     :cloud_base => forecast.cloud_base.map(meters) else "Unknown"
     :cloud_top => match forecast.cloud_top {
@@ -74,6 +81,12 @@ pub fn Figure.value(self, forecast: Forecast) -> Text {
 
 // The line under a figure. `surface` is the temperature at the ground.
 pub fn Figure.note(self, forecast: Forecast, surface: Temperature) -> Text {
+  // It offers no height in place of a top that's above the readings.
+  claim if self == :cloud_top and forecast.is_buoyant_at_top() {
+    result is "Still buoyant at the highest reading"
+      | "Still buoyant at the highest reading, past the lid"
+  }
+
   match self {
     :cloud_base => base_note(forecast)
     :cloud_top => top_note(forecast)
