@@ -1,6 +1,6 @@
 // The surface warmth that a bubble needs to break through.
 import ./fate { fate_of }
-import ./profile { Profile, Temperature, hottest }
+import ./profile { Level, Profile, Temperature, hottest }
 
 // Returns the coolest surface temperature at which a bubble breaks through, with the moisture and
 // the air aloft as they are. Returns none if even the hottest isn't enough.
@@ -16,6 +16,13 @@ pub fn warmth_needed(profile: Profile) -> Temperature? {
     }
   }
 
+  // She's never told that a stuck bubble is warm enough, or that one that's through needs more.
+  claim fate_of(profile).breaks_through()
+    == (result is some(needed) and needed <= profile.levels[0].temperature)
+
+  // Nor is she offered a temperature that the surface air couldn't have without losing moisture.
+  claim if result is some(needed) { needed >= profile.levels[0].dew_point }
+
   var trial = coolest_to_try(profile)
   while not breaks_through_at(profile, trial) {
     if trial == hottest { return none }
@@ -28,12 +35,31 @@ pub fn warmth_needed(profile: Profile) -> Temperature? {
 // A bubble that's stuck needs more warmth than it has. One that's through could have made do with
 // less, down to the dew point.
 fn coolest_to_try(profile: Profile) -> Temperature {
+  claim result
+    == if fate_of(profile) is :towers(_, _) | :escapes(_, _) {
+      profile.levels[0].dew_point
+    } else {
+      profile.levels[0].temperature
+    }
+
   surface = profile.surface()
   if fate_of(profile).breaks_through() { surface.dew_point } else { surface.temperature }
 }
 
 fn breaks_through_at(profile: Profile, temperature: Temperature) -> Bool {
+  fate_of(warmed_to(profile, temperature)).breaks_through()
+}
+
+fn warmed_to(profile: Profile, temperature: Temperature) -> Profile {
+  // Only the surface temperature differs.
+  claim result.elevation == profile.elevation and result.levels[1..] == profile.levels[1..]
+  claim if temperature >= profile.levels[0].dew_point {
+    result.levels[0] == Level { ..profile.levels[0], temperature }
+  }
+
+  claim if temperature == profile.levels[0].temperature { identical(result, profile) }
+
   var warmed = copy profile
   warmed.set(0, :temperature, temperature)
-  fate_of(warmed).breaks_through()
+  warmed
 }

@@ -27,12 +27,23 @@ pub fn Fate.height(self) -> Height {
 // The bubble spends energy wherever it's colder than its surroundings, and stops when it has none.
 // It gains energy only inside its cloud, since a dry thermal soon loses any spare warmth by mixing.
 pub fn fate_of(profile: Profile) -> Fate {
+  // A cloud is upright and within the readings, and it towers just when it's 3 km deep.
+  claim match result {
+    :stalls(height) => height <= profile.highest().height
+    :cloud(base, top) => base <= top < base + 3000 and top <= profile.highest().height
+    :towers(base, top) => base + 3000 <= top <= profile.highest().height
+    :escapes(_, height) => height == profile.highest().height
+  }
+
   var parcel = Parcel.at_surface(profile)
   var energy = starting_energy
   var base: Height? = none
   var balance: Height? = none
 
   while parcel.height < profile.highest().height {
+    invariant if base is some(bottom) { bottom <= parcel.height }
+    invariant if balance is some(top) { base is some(bottom) and bottom <= top <= parcel.height }
+
     if parcel.is_saturated and base is none { base = parcel.height }
     higher = parcel.next(profile)
     gain = parcel.energy_to(higher)

@@ -44,6 +44,10 @@ pub fn Forecast.new(profile: Profile) -> Forecast {
   claim identical(result.path, lift(profile)) and result.fate == fate_of(profile)
   claim result.warmth_needed == breakthrough.warmth_needed(profile)
 
+  // Any readings at all get a forecast.
+  claim never panics
+  claim terminates
+
   path = lift(profile)
   layers = layers_of(path)
   fate = fate_of(profile)

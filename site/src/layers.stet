@@ -10,6 +10,8 @@ pub data Layer { kind: Kind, path: List<Parcel>, energy: F64 }
 pub fn Layer.top(self) -> Height { @path[@path.size - 1].height }
 
 pub fn layers_of(path: [Parcel]) -> List<Layer> {
+  claim every layer in result { layer.path.size >= 2 }
+
   var layers = List<Layer>()
   for i in 1..path.size {
     (lower, higher) = (path[i - 1], path[i])
