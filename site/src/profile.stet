@@ -54,6 +54,11 @@ pub Profile is Json
 // Returns none if the levels break any of a Profile's rules.
 pub fn Profile.from_levels(elevation: Elevation, levels: [Level]) -> Profile? {
   claim if result is some(made) { made.levels == levels and made.elevation == elevation }
+  claim (result is not none)
+    == (2 <= levels.size <= max_levels
+      and levels[0].height == 0
+      and every level in levels { level.dew_point <= level.temperature }
+      and every i in 1..levels.size { levels[i - 1].height < levels[i].height })
 
   if not (2 <= levels.size <= max_levels) or levels[0].height != 0 { return none }
   if levels.any(level => level.dew_point > level.temperature) { return none }
@@ -104,7 +109,7 @@ pub fn Profile.is_inner(self, index: Int) -> Bool { 0 < index < @levels.size - 1
 // Moves a level toward a height, and stops a meter short of its neighbors.
 pub fn Profile.move(edit self, index: Size, height: Int) {
   require @is_inner(index)
-  claim @levels.size == old @levels.size
+  claim @levels.size == old @levels.size and @elevation == old @elevation
   claim every i in 0..@levels.size { i == index or @levels[i] == old @levels[i] }
   claim @levels[index] == Level { ..old @levels[index], height: @levels[index].height }
   claim if @levels[index - 1].height < height < @levels[index + 1].height {
@@ -117,6 +122,7 @@ pub fn Profile.move(edit self, index: Size, height: Int) {
 pub fn Profile.remove(edit self, index: Size) {
   require @is_inner(index)
   claim @levels == old @levels[..index] + old @levels[index + 1..]
+  claim @elevation == old @elevation
 
   _ = @levels.remove(index)
 }
@@ -130,7 +136,7 @@ pub fn Profile.has_room_above(self, index: Size) -> Bool {
 // Adds a level halfway to the next one up, on the curves as they are.
 pub fn Profile.add_above(edit self, index: Size) {
   require @has_room_above(index)
-  claim @levels.size == old @levels.size + 1
+  claim @levels.size == old @levels.size + 1 and @elevation == old @elevation
   claim @levels[..index + 1] + @levels[index + 2..] == old @levels
 
   (below, above) = (@levels[index], @levels[index + 1])
