@@ -1,0 +1,155 @@
+// Compares every figure with slow_model.tests, on many shapes of profile.
+import random
+import ./fate { Fate }
+import ./forecast { Forecast }
+import ./helpers { Row, profile_of }
+import ./parcel { lift }
+import ./profile { Level, Profile, Temperature, nearest_temperature, to_float }
+import ./samples { Sample }
+import ./slow_model { Bubble, Outcome, climb, cloud_base, cost_to_reach, fly, updrafts }
+
+// The model's bubble as it is, a little colder, and a little warmer.
+fn nudges(slack: F64) -> List<F64> { [0.0, -slack, slack] }
+
+fn expect_same_path(forecast: Forecast, path: [Bubble], slack: F64) {
+  for parcel in forecast.path {
+    bubble = path[parcel.height]
+    expect (parcel.temperature + 273.15).is_near(bubble.temperature, slack)
+    expect (parcel.surroundings + 273.15).is_near(bubble.air, 1e-9)
+  }
+}
+
+fn expect_same_energies(forecast: Forecast, path: [Bubble], slack: F64) {
+  least = updrafts(path, -slack).sum(it => it.energy)
+  most = updrafts(path, slack).sum(it => it.energy)
+  expect least <= forecast.rising_energy <= most
+
+  expect (forecast.lid_energy is none) == (forecast.rising_energy == 0.0)
+  lid = forecast.lid_energy else return
+  cores = nudges(slack).filter_map(nudge => updrafts(path, nudge).max_by(it => it.energy)?.core)
+  costs = cores.map(core => (cost_to_reach(path, core, slack), cost_to_reach(path, core, -slack)))
+  expect costs.any(((low, high)) => low <= lid <= high)
+}
+
+fn outcome_of(fate: Fate) -> Outcome {
+  match fate {
+    :stalls(_) => :stalls
+    :cloud(_, _) => :cloud
+    :towers(_, _) => :towers
+    :escapes(_, _) => :escapes
+  }
+}
+
+fn expect_same_fate(forecast: Forecast, air: Profile, slack: F64) {
+  (fate, base) = (forecast.fate, forecast.cloud_base)
+  expect nudges(slack).any(nudge => fly(air, base, nudge).outcome() == outcome_of(fate))
+
+  (colder, warmer) = (fly(air, base, -slack), fly(air, base, slack))
+  is_last_warm = warmer.last_warm is some(highest)
+    and (colder.last_warm else warmer.base else 0) - 1 <= fate.height() <= highest + 1
+  is_end = (colder.last_warm is none or fate is :escapes(_, _))
+    and colder.end - 1 <= fate.height() <= warmer.end
+  expect is_last_warm or is_end
+}
+
+// The page takes buoyancy to change evenly through a step. Where the air changes by d degrees in
+// one, that's like an error in the parcel of d² / 6T. Warming the ground can make d large.
+fn first_step_error(air: Profile) -> F64 {
+  (below, above) = (to_float(air.levels[0].temperature), to_float(air.levels[1].temperature))
+  change = (above - below) * min(100.0 / F64(air.levels[1].height), 1.0)
+  change * change / (6.0 * (min(below, above) + 273.15))
+}
+
+// The model's bubble has to break through at the reported warmth, and at no tenth before it.
+fn expect_same_warmth(forecast: Forecast, air: Profile, slack: F64) {
+  surface = air.levels[0]
+  start = if forecast.fate.breaks_through() { surface.dew_point } else { surface.temperature }
+  for tenths in start.units..=(forecast.warmth_needed?.units else 600) {
+    temperature = Temperature.units(tenths)
+    levels = [Level { ..surface, temperature }] + air.levels[1..]
+    warmed = Profile.from_levels(air.elevation, levels) else panic("it's not below the dew point")
+    base = lift(warmed).first_where(parcel => parcel.is_saturated)?.height
+    expect nudges(slack + first_step_error(warmed)).any(
+      nudge => (fly(warmed, base, nudge).outcome() is :towers | :escapes)
+        == (forecast.warmth_needed == temperature)
+    )
+  }
+}
+
+// A figure can jump when a bubble only just clears a lid, so a percentage wouldn't do. Each has to
+// be what the model gives for a bubble that's within `slack` degrees of its own. On 3,000 invented
+// days, the page's steps of 100 m accounted for up to 0.0023.
+fn expect_same_figures(air: Profile, slack: F64 = 0.005, meters: Int = 1) {
+  forecast = Forecast(air)
+  path = climb(air, forecast.cloud_base)
+  expect ((forecast.cloud_base else path.size) - (cloud_base(air) else path.size)).abs() <= meters
+  expect_same_path(forecast, path, slack)
+  expect_same_energies(forecast, path, slack)
+  expect_same_fate(forecast, air, slack)
+  expect_same_warmth(forecast, air, slack)
+}
+
+// A day that could happen, from arctic to tropical, with any number of lids.
+fn invented_day(seed: u32) -> Profile {
+  var dice = random.new(seed)
+  var height = 0, temperature = 45.0 - 75.0 * dice.float() * dice.float()
+  var levels = List<Level>()
+  for _ in 0..2 + dice.below(14) {
+    dryness = max(30.0 * dice.float() * dice.float() - 0.5, 0.0)
+    levels.push(Level {
+      height,
+      temperature: nearest_temperature(temperature),
+      dew_point: nearest_temperature(temperature - dryness),
+    })
+
+    is_lid = dice.below(4) == 0
+    depth = 20 + dice.below(if is_lid { 600 } else { 2400 })
+    cooling_per_km = if is_lid { -15.0 * dice.float() } else { 4.0 + 7.0 * dice.float() }
+    height += depth
+    temperature -= cooling_per_km * F64(depth) / 1000.0
+  }
+
+  Profile.from_levels(dice.below(4000) - 400, levels) else panic("the levels keep the rules")
+}
+
+test "the samples' figures are the slow model's" {
+  sample = Sample.all[each(0..Sample.all.size)]
+  expect_same_figures(sample.readings())
+}
+
+test "an invented day's figures are the slow model's" (seed: u32) {
+  set_time_limit(120s)
+  expect_same_figures(invented_day(seed))
+}
+
+test "so are those of a bubble that only just coasts through a steep inversion" {
+  expect_same_figures(profile_of([(0, 21.4, 12.8), (102, 22.4, 15.0)]))
+}
+
+type Column = List<Temperature> where 1 <= it.size <= 8
+
+// Here the air can change by 3.6 or 18 degrees in any step, and be half as warm as the parcel. So
+// each step can have twice the error that `first_step_error` describes, and a cloud base that's
+// interpolated within a step can be 1.5 m out.
+test "so are those of impossible days, with any temperatures at all" (
+  surface: (Temperature, Temperature),
+  aloft: Column,
+  is_tall: Bool,
+) {
+  set_time_limit(120s)
+  var rows: List<Row> = [(0, max(surface.0, surface.1), min(surface.0, surface.1))]
+  for temperature in aloft {
+    rows.push((rows.size * if is_tall { 5000 } else { 1000 }, temperature, temperature))
+  }
+
+  expect_same_figures(profile_of(rows), slack: if is_tall { 0.05 } else { 0.8 }, meters: 2)
+}
+
+test "the invented days have every outcome, and often several updrafts" {
+  days = List.filled_by(100, seed => invented_day(u32(seed)))
+  for outcome in Outcome.all {
+    expect days.count(air => fly(air, cloud_base(air), 0.0).outcome() == outcome) >= 3
+  }
+
+  expect days.count(air => updrafts(climb(air, cloud_base(air)), 0.0).size >= 2) >= 10
+}
