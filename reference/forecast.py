@@ -1,10 +1,13 @@
-"""Works out the samples' figures by a different method from the page's, for its tests to expect.
+"""Works out figures by a different method from the page's, for its tests to expect.
+
+It covers the samples, and the other shapes of day in forecast.tests.
 
 It climbs a meter at a time, saturates the parcel when its vapor no longer fits, and then balances
 heat against condensation at each step. Run it from the project's top, with no arguments.
 """
 import math
 import re
+from itertools import groupby
 
 G, R, CP, L, PUSH, DEEP = 9.80665, 287.04, 1005.7, 2.501e6, 12.5, 3000
 
@@ -60,10 +63,11 @@ def with_surface(rows, temperature):
 def describe(elevation, rows):
     path = list(climb(elevation, rows))
     base = next(height for height, _, is_cloudy in path if is_cloudy)
-    rising = [(buoyancy, height) for height, buoyancy, is_cloudy in path if is_cloudy and buoyancy > 0]
-    strongest = max(rising)[1] if rising else 0
-    lid = -sum(min(buoyancy, 0) for _, buoyancy, _ in path[:strongest])
-    return f"base {base}, energy {sum(b for b, _ in rising):.0f}, lid {lid:.0f}, {fate(elevation, rows)}"
+    stretches = [list(run) for is_rising, run in groupby(path, lambda at: at[2] and at[1] > 0) if is_rising]
+    rising = [(sum(buoyancy for _, buoyancy, _ in run), run[0][0]) for run in stretches]
+    richest = max(rising)[1] if rising else 0
+    lid = -sum(min(buoyancy, 0) for _, buoyancy, _ in path[:richest])
+    return f"base {base}, energy {sum(energy for energy, _ in rising):.0f}, lid {lid:.0f}, {fate(elevation, rows)}"
 
 
 def breakthrough(elevation, rows):
@@ -72,7 +76,7 @@ def breakthrough(elevation, rows):
             return tenths / 10
 
 
-source = open("site/src/samples.stet").read()
+source = open("site/src/samples.stet").read() + open("site/src/forecast.tests").read()
 for name, elevation, body in re.findall(r":(\w+) =>\s+profile_at\(\s*(\d+),\s*\[(.*?)\]", source, re.S):
     rows = [(int(z), float(t), float(d)) for z, t, d in re.findall(r"\((\S+), (\S+), (\S+)\)", body)]
     print(f"{name}: {describe(int(elevation), rows)}, breaks at {breakthrough(int(elevation), rows)}")
