@@ -23,11 +23,29 @@ test "a bubble that stalls has a base that it doesn't reach, and no top" {
   expect note(tab, "cloud_base") == "If the bubble could get that high"
 }
 
-test "a storm has warmth to spare" {
+test "a storm has passed the warmth that it needs" {
   tab = open_tab("/")
   tab.type("Sounding", "Tropical coast")
   expect tab.is_visible("The bubble breaks through, and its cloud towers from 700 m to 14,550 m.")
-  expect figure(tab, "warmth") == "29.3 °C" and note(tab, "warmth") == "Reached, with 0.2° to spare"
+  expect figure(tab, "warmth") == "29.3 °C"
+    and note(tab, "warmth") == "Reached: 0.2° cooler than it is now"
+}
+
+test "no warmth is promised to spare, since a little cooling may stop the bubble" {
+  tab = open_tab("/")
+  import_readings(tab, "2549,22.9,14.1\n4590,4.0,3.3\n4807,2.8,-0.1\n6026,-2.8,-3.4")
+  expect headline(tab) == "It keeps climbing" and figure(tab, "warmth") == "14.1 °C"
+  expect note(tab, "warmth") == "Reached: 8.8° cooler than it is now"
+  tab.type("Surface temperature", "22.7")
+  expect headline(tab) == "It makes a cloud, then stalls"
+}
+
+test "a lid that no warmth can break says so" {
+  tab = open_tab("/")
+  import_readings(tab, "0,20,0\n500,60,0\n2000,60,0")
+  expect figure(tab, "warmth") == "Over 60.0 °C"
+    and note(tab, "warmth") == "Warmth alone won't do it"
+  expect tab.count(css(".breakthrough")) == 0
 }
 
 test "saturated surface air is fog" {
