@@ -61,6 +61,19 @@ test "the top is unknown when the balloon burst below it" {
   expect note(tab, "cloud_top") == "Still buoyant at the highest reading"
 }
 
+test "the top is unknown for a bubble that's still dry, or still coasting, where the readings end" {
+  tab = open_tab("/")
+  for (readings, base, why) in [
+    ("0,30,0\n500,20,0", "Unknown", "Still buoyant at the highest reading"),
+    ("0,10,10\n50,10,10", "0 m", "Still coasting at the highest reading"),
+  ] {
+    import_readings(tab, readings)
+    expect figure(tab, "cloud_base") == base and figure(tab, "cloud_top") == "Unknown"
+    expect note(tab, "cloud_top") == why
+    expect tab.count(css(".marker-top")) == 0 and tab.count(css("#sky .unknown")) == 1
+  }
+}
+
 // Loaded gun, up to its reading at 5,600 m.
 const cut_off = """
   360,26.5,20.0
