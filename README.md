@@ -16,24 +16,35 @@ It's written in Stet, whose pages are experimental, and has only been tried in C
 
 ## Open questions about the brief
 
-- **Is the top unknown even if a lid stops the bubble?** The page says so whenever the parcel is buoyant at the highest reading. The verdict still says where the bubble stalls.
-- **What is breaking through?** Here it's making a cloud 3 km deep, or still climbing where the readings end. A bubble starts with 12.5 J/kg, which is 5 m/s. It spends that where it's cold, and gains more only where it's a warm cloud.
+- **Is the top unknown even if a lid stops the bubble?** The page says so whenever the parcel is buoyant at the highest reading. The verdict still says where the bubble stalls, and the sky draws its cloud that far, under a question mark.
+- **What is breaking through?** Here it's making a cloud 3 km deep, or still climbing where the readings end. A bubble starts with 12.5 J/kg, which is 5 m/s. It spends that where it's cold, and gains more only where it's a warm cloud. By this rule a warmer bubble can fail where a cooler one gets through, as when its higher base leaves the cloud too shallow.
+- **Which lid counts, if there are several?** Here the lid's strength is all the cold air below the warm layer that has the most rising energy.
 - **Should moisture aloft affect the bubble?** Here it doesn't. The parcel never mixes, and there's no virtual temperature correction, so the shading is exactly the gap between two curves. Tools that make that correction usually report somewhat more energy.
 
 ## The rules
 
-These are proved for every input:
+These are proved for every input, and each says where its proof stops:
 
 - **The dew point never exceeds the temperature.** A dew point that's raised stops there, and a temperature that's lowered takes the dew point with it. (profile.stet)
-- **Levels stay in strict height order.** Changing, moving, adding or removing one leaves the others alone. (profile.stet)
-- **Restoring makes the profile identical to the readings that its sounding was made from.** That the page keeps hold of the right sounding, through undo and reloads, is only tested. (sounding.stet)
-- **If the lifted parcel is warmer than the highest reading, the cloud top is unknown.** A top that's reported is never above that reading. The parcel's temperature itself is only tested. (forecast.stet)
-- **The warmth that's reported does break through, and nothing cooler does,** counting up from the present temperature, or from the dew point if the bubble is already through. Deciding whether a bubble breaks through is only tested. (breakthrough.stet)
+- **Levels stay in strict height order.** Changing, moving, adding or removing one leaves the others alone, and levels that keep the rules always make a profile. Which level and value a drag or an entry picks is only tested. (profile.stet)
+- **Restoring brings back the open day's morning readings exactly.** For a sample, those are always the sample's own, after any amount of undo, a reload or another tab's work. (desk.stet)
+- **No adjustment, restoring or change of day alters any day's morning readings,** and an import alters no sample. That each control asks for the right change is only tested. (desk.stet, change.stet)
+- **Undo straight after a change brings back every day as it was,** and so does redo straight after an undo. That imported readings come through several undos in a row, or a reload, is only tested. (change.stet)
+- **If the lifted parcel is warmer than the highest reading, the cloud top reads "Unknown".** Its note then gives no height, and a deep cloud's verdict says only where the bubble stops. Otherwise a cloud that settles has its top reported, and that's never above the highest reading. The parcel's temperature is only tested, and so are the other verdicts, the chart's marker, the sky, and putting the words on the page. (forecast.stet, wording.stet)
+- **The warmth that's worked out does break through, and nothing cooler does,** counting up from the present temperature, or from the dew point if the bubble is already through. It's at or below the present temperature just when the bubble is through. How far a bubble gets, and the words for the warmth, are only tested. (breakthrough.stet)
+- **Every profile gets a forecast,** without a panic or an endless loop. (forecast.stet)
+
+The compiler checks that the page saves only through the function that makes those changes (app.stet), and that only the import dialog asks it for an import (package.stet).
+
+Saved work is checked at run time, as it's read. If a profile breaks a rule, or a sample's morning isn't that sample's, none of it is loaded.
 
 These are only tested:
 
-- **The physics.** The samples' figures are compared with reference/forecast.py, which uses another method. They agree to 1% in height, 4% in rising energy and 0.3° in warmth. The parcel is also checked against textbook rates and Bolton's equivalent potential temperature. Nothing has been compared with real weather, or with an operational tool.
-- **All that the page shows and does,** including its figures, curves, shading and sky, interrupted drags, undo, saving and two tabs at once.
+- **The physics,** including the rising energy and the lid's strength. Nothing has been compared with real weather, or with an operational tool.
+  - Every figure is compared with a slow model that solves the same equations a meter at a time, on the samples and on generated days (physics.tests). The cloud base agrees to 1 m. The rest have to match a bubble within 0.005° of the model's, which is about 0.1% of a storm's rising energy. More is allowed where the air changes by several degrees in 100 m, since the page's steps are less exact there.
+  - Thirteen days are compared with reference/forecast.py, which uses other equations (forecast.tests). They agree to 1% in height and 0.3° in warmth. The page's rising energy is lower, by up to 4% on the samples and 5% on the rest, mostly because it uses the textbook rate for saturated air.
+  - The parcel is also checked against textbook rates and Bolton's equivalent potential temperature.
+- **All that the page shows and does,** including its figures, curves, shading and sky, interrupted drags, saving and two tabs at once.
 - **Importing.** Good readings are taken exactly, and a bad line is refused by its number.
 
 ## Limits
@@ -42,7 +53,9 @@ A profile has 2 to 200 levels, up to 40 km above the ground, with temperatures i
 
 ## The code
 
-It's in site/src. The rules are in files with no vars or views: profile, sounding and desk hold the readings; air, parcel, layers, fate, breakthrough and forecast do the physics; and frame, handle and gesture do the chart's geometry. state.stet has every change to the readings, and the views start at app.stet.
+It's in site/src. The rules are in files with no vars or views: profile, sounding and desk hold the readings, and change has all that can be done to them; air, parcel, layers, fate, breakthrough and forecast do the physics; and frame, handle and gesture do the chart's geometry. state.stet makes and saves those changes, and the views start at app.stet.
+
+Changing a sample's readings would make saved work unreadable, so `stet check` stops that. Add a new sample instead.
 
 The page uses Stet's look, data table, undo, dialog, file button, toasts, tooltips, shortcuts and icons. It leaves out:
 
