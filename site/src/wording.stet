@@ -127,7 +127,11 @@ fn top_note(forecast: Forecast) -> Text {
 fn warmth_note(warmth_needed: Temperature?, surface: Temperature) -> Text {
   needed = warmth_needed else return "Warmth alone won't do it"
   if needed > surface { return "{needed - surface}° warmer than it is now" }
-  if needed == surface { "Just reached" } else { "Reached: {surface - needed}° cooler than it is now" }
+  if needed == surface {
+    "Just reached"
+  } else {
+    "Reached: {surface - needed}° cooler than it is now"
+  }
 }
 
 pub fn describe_bubble(parcel: Parcel) -> Text {
