@@ -144,6 +144,15 @@ test "two tabs show the same desk, and one can't undo or drag over the other's w
   expect first.is_disabled("Undo")
 }
 
+test "a tab that slept through another's import doesn't erase it" {
+  (asleep, other) = (open_tab("/"), open_tab("/", browser: "other"))
+  import_readings(other, "100,21.3,14.7\n1100,13.9,8.1")
+  asleep.store(:local, "desk", other.stored(:local, "desk"), is_heard: false)
+  asleep.press_in("Temperature at 0 m", "right")
+  asleep.reload()
+  expect reading(asleep, "Temperature at 0 m") == "21.3 °C"
+}
+
 test "the page still works when nothing can be saved" {
   tab = open_tab("/")
   tab.set_storage_full(true)
