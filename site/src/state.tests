@@ -1,4 +1,4 @@
-import test_tabs { BrowserTab, becomes_true, open_tab }
+import test_tabs { BrowserTab, becomes_true, css, open_tab }
 import ./screen { drag, hold_and_move, import_readings, point_at, reading }
 
 with test_tabs
@@ -85,29 +85,32 @@ fn download(tab: BrowserTab) -> Text {
 type Way = drag | stroke | arrow_key | slider | entry | add | remove
 
 // `aloft` is the temperature of the day's level at 3,000 m.
+fn adjust_by(tab: BrowserTab, way: Way, aloft: F64) {
+  match way {
+    :drag => drag(tab, 3000, aloft, 14.0)
+    :stroke => {
+      tab.click("Draw dew point")
+      point_at(tab, -9.0, 2000)
+      tab.pointer_down()
+      point_at(tab, -9.0, 4000)
+      tab.pointer_up()
+      tab.click("Move dots")
+    }
+    :arrow_key => tab.press_in("Height of level 1", "up")
+    :slider => tab.type("Surface temperature", "12")
+    :entry => {
+      tab.type("Level 1 temperature", "3.3")
+      tab.press("enter")
+    }
+    :add => tab.click("Add a level above 0 m")
+    :remove => tab.click("Remove the level at 3,000 m")
+  }
+}
+
 fn adjust_in_every_way(tab: BrowserTab, aloft: F64) {
   var seen = Set.of([download(tab)])
   for way in Way.all {
-    match way {
-      :drag => drag(tab, 3000, aloft, 14.0)
-      :stroke => {
-        tab.click("Draw dew point")
-        point_at(tab, -9.0, 2000)
-        tab.pointer_down()
-        point_at(tab, -9.0, 4000)
-        tab.pointer_up()
-        tab.click("Move dots")
-      }
-      :arrow_key => tab.press_in("Height of level 1", "up")
-      :slider => tab.type("Surface temperature", "12")
-      :entry => {
-        tab.type("Level 1 temperature", "3.3")
-        tab.press("enter")
-      }
-      :add => tab.click("Add a level above 0 m")
-      :remove => tab.click("Remove the level at 3,000 m")
-    }
-
+    adjust_by(tab, way, aloft)
     seen.add(download(tab))
   }
 
@@ -153,9 +156,41 @@ test "a tab that slept through another's import doesn't erase it" {
   expect reading(asleep, "Temperature at 0 m") == "21.3 °C"
 }
 
+// Gives the tab something to undo, redo and restore, and then has it miss a save.
+fn expect_to_catch_up(tab: BrowserTab, newer: Str, change: fn()) {
+  tab.store(:local, "desk", none)
+  for key in ["right", "right", "ctrl+z"] { tab.press_in("Temperature at 0 m", key) }
+  tab.store(:local, "desk", newer, is_heard: false)
+  change()
+  expect tab.stored(:local, "desk") == newer
+  expect reading(tab, "Temperature at 0 m") == "21.3 °C" and tab.is_disabled("Undo")
+  expect tab.texts(css("[data-kind]"))
+    == ["Another tab had newer work, which is shown now. Your last change wasn't made."]
+  tab.reload()
+}
+
+test "no control saves over work that its tab hasn't seen" {
+  set_time_limit(180s)
+  tab = open_tab("/")
+  import_readings(tab, "100,21.3,14.7\n1100,13.9,8.1")
+  newer = tab.stored(:local, "desk") else panic("nothing was saved")
+  for way in Way.all {
+    expect_to_catch_up(tab, newer, () => adjust_by(tab, way, 8.9))
+  }
+
+  for button in ["Undo", "Redo", "Restore morning"] {
+    expect_to_catch_up(tab, newer, () => tab.click(button))
+  }
+
+  expect_to_catch_up(tab, newer, () => tab.type("Sounding", "Winter fog"))
+  expect_to_catch_up(tab, newer, () => import_readings(tab, "0,9,5\n9,9,5"))
+}
+
 test "the page still works when nothing can be saved" {
   tab = open_tab("/")
   tab.set_storage_full(true)
   tab.type("Surface temperature", "31")
   expect reading(tab, "Temperature at 0 m") == "31.0 °C"
+  tab.press_in("Temperature at 0 m", "right")
+  expect reading(tab, "Temperature at 0 m") == "31.1 °C"
 }
