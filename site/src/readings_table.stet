@@ -50,10 +50,12 @@ pub view ReadingsTable() {
 
 view HeightField(row: Row) {
   fn enter(height: Height) {
-    state.adjust(it => it.move(row.index, height))
-    if state.profile.levels[row.index].height != height {
-      toasts.show("A level has to stay between its neighbors.")
-    }
+    state.adjust(it => {
+      it.move(row.index, height)
+      if it.levels[row.index].height != height {
+        toasts.show("A level has to stay between its neighbors.")
+      }
+    })
   }
 
   <input
@@ -67,10 +69,12 @@ view HeightField(row: Row) {
 
 view CurveField(row: Row, curve: Curve) {
   fn enter(degrees: Temperature) {
-    state.adjust(it => it.set(row.index, curve, degrees))
-    if state.profile.levels[row.index].value(curve) != degrees {
-      toasts.show("The dew point can't be above the temperature.")
-    }
+    state.adjust(it => {
+      it.set(row.index, curve, degrees)
+      if it.levels[row.index].value(curve) != degrees {
+        toasts.show("The dew point can't be above the temperature.")
+      }
+    })
   }
 
   current = row.level.value(curve)

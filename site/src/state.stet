@@ -1,5 +1,6 @@
 // What the page knows, and the only ways to change it.
 import storage
+import widgets/toasts
 import ./change { Change, History }
 import ./desk { Day, Desk }
 import ./forecast { Forecast }
@@ -35,6 +36,15 @@ fn follow_other_tab() {
 fn make(change: Change) {
   drop_preview()
   var edited = copy @desk
+
+  // A tab that's frozen isn't told of another's saves. Its change was then meant for an older desk,
+  // and perhaps for another day.
+  @saved.read_again()
+  if @desk != edited {
+    toasts.show("Another tab had newer work, which is shown now. Your last change wasn't made.")
+    return
+  }
+
   change.apply(edit edited, edit @history)
   @saved.set(edited)
 }

@@ -165,7 +165,7 @@ fn expect_to_catch_up(tab: BrowserTab, newer: Str, change: fn()) {
   expect tab.stored(:local, "desk") == newer
   expect reading(tab, "Temperature at 0 m") == "21.3 °C" and tab.is_disabled("Undo")
   expect tab.texts(css("[data-kind]"))
-    == ["Another tab had newer work, which is shown now. Your last change wasn't made."]
+    == ["Another tab had newer work, which is shown now. Your last change wasn't made. ×"]
   tab.reload()
 }
 
@@ -188,6 +188,7 @@ test "no control saves over work that its tab hasn't seen" {
 
 test "the page still works when nothing can be saved" {
   tab = open_tab("/")
+  if each(false, true) { tab.type("Surface dew point", "15") }
   tab.set_storage_full(true)
   tab.type("Surface temperature", "31")
   expect reading(tab, "Temperature at 0 m") == "31.0 °C"
