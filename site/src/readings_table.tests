@@ -69,3 +69,11 @@ test "an entry that's left half typed is kept when a drag begins" {
   drag(tab, 0, 26.5, 30.0)
   expect row(tab, 0) == "0 30.0 20.0" and row(tab, 1) == "400 21.0 18.8"
 }
+
+test "an entry that's half typed doesn't land on another level when a second tab removes one" {
+  (tab, other) = (open_tab("/"), open_tab("/"))
+  tab.type("Level 5 temperature", "1.0")
+  other.click("Remove the level at 400 m")
+  tab.press("enter")
+  expect reading(tab, "Temperature at 4,200 m") == "-0.8 °C"
+}
