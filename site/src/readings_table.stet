@@ -59,6 +59,7 @@ view HeightField(row: Row) {
   }
 
   <input
+    key={state.outside_changes}
     inputmode="numeric"
     aria-label="Level {row.index} height"
     disabled={not state.profile.is_inner(row.index)}
@@ -81,6 +82,7 @@ view CurveField(row: Row, curve: Curve) {
   original = state.sounding.morning.levels.first_where(level => level.height == row.level.height)
 
   <input
+    key={state.outside_changes}
     aria-label="Level {row.index} {curve.label.lower_ascii()}"
     value={current}
     on.change={enter(value)}

@@ -16,6 +16,9 @@ live saved = storage.slot("desk", Desk(), on.outside_change: follow_other_tab())
 pub var history = History.new(max_steps: 200)
 pub var tool = Tool.move
 
+// The table's fields start over when this changes, since a row may now be another level.
+pub var outside_changes = 0
+
 // A drag on the chart or of a slider is previewed as it goes, and only reaches the desk when it
 // ends. So one that's interrupted changes nothing.
 var drag: Drag? = none
@@ -31,6 +34,7 @@ pub live held: Handle? = @drag?.gesture.handle()
 fn follow_other_tab() {
   drop_preview()
   @history.clear()
+  @outside_changes += 1
 }
 
 fn make(change: Change) {
