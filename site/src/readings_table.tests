@@ -92,3 +92,11 @@ test "whatever another tab changes, no field carries its typing over to the new 
     }
   }
 }
+
+test "Ctrl+Z after a mistyped temperature brings back the dew point that it pushed down" {
+  tab = open_tab("/")
+  enter(tab, "Level 0 temperature", "3")
+  tab.press("ctrl+z")
+  tab.press("tab")
+  expect row(tab, 0) == "0 26.5 20.0"
+}
