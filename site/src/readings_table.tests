@@ -100,3 +100,32 @@ test "Ctrl+Z after a mistyped temperature brings back the dew point that it push
   tab.press("tab")
   expect row(tab, 0) == "0 26.5 20.0"
 }
+
+test "the keys undo and redo any entry, from its own field or the next" {
+  set_time_limit(120s)
+  tab = open_tab("/")
+  for (field, text, entered) in [
+    ("height", "500", "500 22.4 18.8"), ("height", "5000", "1199 22.4 18.8"),
+    ("temperature", "3", "400 3.0 3.0"), ("dew point", "40", "400 22.4 22.4"),
+  ] {
+    for key in ["enter", "tab"] {
+      tab.type("Level 1 {field}", text)
+      tab.press(key)
+      tab.press("ctrl+z")
+      expect row(tab, 1) == "400 22.4 18.8" and tab.is_disabled("Restore morning")
+      tab.press("ctrl+shift+z")
+      expect row(tab, 1) == entered and tab.is_enabled("Restore morning")
+      tab.press("ctrl+z")
+    }
+  }
+}
+
+test "while an entry is being typed, Ctrl+Z takes back only the typing" {
+  tab = open_tab("/")
+  drag(tab, 0, 26.5, 30.0)
+  for text in ["5", "-"] {
+    tab.type("Level 1 temperature", text)
+    tab.press("ctrl+z")
+    expect row(tab, 0) == "0 30.0 20.0" and row(tab, 1) == "400 22.4 18.8"
+  }
+}
