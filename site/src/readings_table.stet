@@ -3,6 +3,7 @@ import fields
 import icons { Icon }
 import extra/data_table
 import widgets/toasts
+import ./keys
 import ./profile { Curve, Height, Level, Temperature }
 import ./state
 
@@ -48,6 +49,25 @@ pub view ReadingsTable() {
   </data_table.Table>
 }
 
+// A field keeps the undo keys only while it has typing to take back. Any further, and the browser's
+// undo would change the text but not the readings.
+view Field(reading: Str, ...input) {
+  // The reading as she spelled it, such as "3" for 3.0.
+  var entered: Text? = none
+
+  fn press(key: KeyEvent, text: Str) {
+    if @entered is none { @entered = text }
+    if text == reading or @entered == text { keys.press(KeyEvent { ..key, in_text_field: false }) }
+  }
+
+  <input
+    ...
+    on.focus={@entered = value}
+    on.change={@entered = none}
+    on.keydown={press(event, value)}
+  />
+}
+
 view HeightField(row: Row) {
   fn enter(height: Height) {
     state.adjust(it => {
@@ -58,8 +78,9 @@ view HeightField(row: Row) {
     })
   }
 
-  <input
+  <Field
     key={state.outside_changes}
+    reading="{row.level.height}"
     inputmode="numeric"
     aria-label="Level {row.index} height"
     disabled={not state.profile.is_inner(row.index)}
@@ -81,8 +102,9 @@ view CurveField(row: Row, curve: Curve) {
   current = row.level.value(curve)
   original = state.sounding.morning.levels.first_where(level => level.height == row.level.height)
 
-  <input
+  <Field
     key={state.outside_changes}
+    reading="{current}"
     aria-label="Level {row.index} {curve.label.lower_ascii()}"
     value={current}
     on.change={enter(value)}

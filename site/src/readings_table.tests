@@ -128,4 +128,7 @@ test "while an entry is being typed, Ctrl+Z takes back only the typing" {
     tab.press("ctrl+z")
     expect row(tab, 0) == "0 30.0 20.0" and row(tab, 1) == "400 22.4 18.8"
   }
+
+  tab.press("ctrl+z")
+  expect row(tab, 0) == "0 26.5 20.0"
 }
