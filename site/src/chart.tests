@@ -84,6 +84,15 @@ test "a second finger doesn't take over a drag, and an interrupted touch abandon
   expect reading(tab, "Temperature at 0 m") == "26.5 °C" and tab.is_disabled("Restore morning")
 }
 
+test "a palm that brushes the chart doesn't cancel the mouse's drag" {
+  tab = open_tab("/")
+  hold_and_move(tab, 0, 26.5, 35.0)
+  tab.finger_down(css("#chart"), 100.0, 100.0)
+  tab.cancel_touch()
+  tab.pointer_up()
+  expect reading(tab, "Temperature at 0 m") == "35.0 °C"
+}
+
 test "the arrow keys go on from where a drag ended" {
   tab = open_tab("/")
   drag(tab, 0, 26.5, 30.0)

@@ -69,3 +69,22 @@ test "a bubble in flight rides its own path on the chart, level with the one in 
   expect points(tab, ".parcel").any(point => point.distance_to(center) < 3.0)
   expect center.y == number(tab, "#sky .bubble", "cy") and center.y < grid_y(tab, 3000)
 }
+
+test "a touch on a slider that's interrupted leaves no reading that can't be restored" {
+  tab = open_tab("/")
+  box = tab.bounding_box("Surface temperature")
+  tab.finger_down("Surface temperature", box.width * 0.7, box.height / 2.0)
+  tab.finger_move("Surface temperature", box.width * 0.9, box.height / 2.0)
+  tab.cancel_touch()
+  expect tab.is_disabled("Restore morning") and reading(tab, "Temperature at 0 m") == "26.5 °C"
+}
+
+test "Escape abandons a slider's drag, even if the mouse moves before it's let go" {
+  tab = open_tab("/")
+  tab.point_at("Surface temperature", 250.0, 5.0)
+  tab.pointer_down()
+  tab.press("escape")
+  tab.point_at("Surface temperature", 253.0, 5.0)
+  tab.pointer_up()
+  expect reading(tab, "Temperature at 0 m") == "26.5 °C"
+}
