@@ -32,7 +32,7 @@ pub view Chart() {
     on.pointerdown={if event.button == 0 { state.begin_drag(event.id, point_of(event), @frame) }}
     on.pointermove={state.continue_drag(event.id, point_of(event))}
     on.pointerup={let_go(event.id)}
-    on.pointercancel={state.drop_preview()}
+    on.pointercancel={state.cancel_drag(event.id)}
   >
     <Plot frame={@frame}/>
     <Handles frame={@frame}/>

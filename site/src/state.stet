@@ -11,6 +11,9 @@ import ./profile { Curve, Profile, Temperature, nearest_temperature, to_float }
 
 data Drag { pointer_id: Int, gesture: Gesture }
 
+// The browser goes on moving a slider whose drag was abandoned, until it's let go.
+type SliderHold = free | held | abandoned
+
 live saved = storage.slot("desk", Desk(), on.outside_change: follow_other_tab())
 
 pub var history = History.new(max_steps: 200)
@@ -23,6 +26,7 @@ pub var outside_changes = 0
 // ends. So one that's interrupted changes nothing.
 var drag: Drag? = none
 var slider_draft: Profile? = none
+var slider_hold = SliderHold.free
 
 pub live desk = @saved.value
 pub live sounding = @desk.sounding
@@ -98,7 +102,21 @@ pub fn finish_drag(pointer_id: Int) {
   if @drag?.pointer_id == pointer_id { keep_preview() }
 }
 
+pub fn cancel_drag(pointer_id: Int) {
+  if @drag?.pointer_id == pointer_id { @drag = none }
+}
+
+pub fn hold_slider() { @slider_hold = :held }
+
+pub fn release_slider() { @slider_hold = :free }
+
+pub fn cancel_slide() {
+  release_slider()
+  @slider_draft = none
+}
+
 pub fn slide_surface(curve: Curve, value: Temperature) {
+  if @slider_hold == :abandoned { return }
   var draft = @sounding.adjusted
   draft.set(0, curve, value)
   @slider_draft = draft
@@ -112,4 +130,5 @@ pub fn keep_preview() {
 pub fn drop_preview() {
   @drag = none
   @slider_draft = none
+  if @slider_hold == :held { @slider_hold = :abandoned }
 }

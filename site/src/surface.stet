@@ -36,6 +36,9 @@ view SurfaceSlider(curve: Curve, frame: Frame) {
       max={frame.warm_edge.ceil()}
       step="0.1"
       value={to_float(degrees)}
+      on.pointerdown={if event.button == 0 { state.hold_slider() }}
+      on.pointerup={state.release_slider()}
+      on.pointercancel={state.cancel_slide()}
       on.input={state.slide_surface(curve, nearest_temperature(value))}
       on.change={state.keep_preview()}
     />

@@ -88,3 +88,12 @@ test "Escape abandons a slider's drag, even if the mouse moves before it's let g
   tab.pointer_up()
   expect reading(tab, "Temperature at 0 m") == "26.5 °C"
 }
+
+test "scrolling the page from a slider changes no reading" {
+  tab = open_tab("/")
+  tab.finger_down("Surface temperature", 100.0, 5.0)
+  tab.finger_move("Surface temperature", 100.0, -200.0)
+  tab.finger_up()
+  expect reading(tab, "Temperature at 0 m") == "26.5 °C"
+    and tab.value("Surface temperature") == "26.5"
+}
