@@ -1,0 +1,16 @@
+import ./frame { Extent }
+import ./helpers { profile_of }
+import ./samples { Sample }
+
+fn after_dragging(air: Profile, handle: Handle, dx: F64, dy: F64) -> Profile {
+  chart = Frame.around(Sample.loaded_gun.readings(), air, Extent { width: 640.0, height: 600.0 })
+  press = handle.point(air, chart)
+  var drag = Gesture.begin(:move, press, air, chart) else panic("the press is on a handle")
+  drag.move_to(Point { x: press.x + dx, y: press.y + dy })
+  drag.draft
+}
+
+test "a dot at the chart's warm edge isn't cooled by a drag to the right" {
+  hot = profile_of([(0, 50.0, 20.0), (1000, 20.0, 10.0)])
+  expect after_dragging(hot, :dot(0, :temperature), 15.0, 0.0).surface().temperature >= 50.0
+}
