@@ -89,11 +89,18 @@ fn Gesture.draw(edit self, curve: Curve, from: Point, to: Point) {
 fn Gesture.drag(edit self, handle: Handle, pointer: Point) {
   start = handle.point(@before, @frame)
   (dx, dy) = (pointer.x - @press.x, pointer.y - @press.y)
+  level = @before.levels[handle.index()]
   @draft = @before
+
+  // The chart's margin, or a height's rounding, could otherwise move a handle the wrong way.
   match handle {
     :dot(index, curve) => if dx != 0.0 {
-      @draft.set(index, curve, @frame.temperature_at(start.x + dx, @before.levels[index].height))
+      (was, found) = (level.value(curve), @frame.temperature_at(start.x + dx, level.height))
+      @draft.set(index, curve, if dx > 0.0 { max(was, found) } else { min(was, found) })
     }
-    :grip(index) => if dy != 0.0 { @draft.move(index, @frame.height_at(start.y + dy)) }
+    :grip(index) => if dy != 0.0 {
+      (was, found) = (level.height, @frame.height_at(start.y + dy))
+      @draft.move(index, if dy < 0.0 { max(was, found) } else { min(was, found) })
+    }
   }
 }
