@@ -195,3 +195,12 @@ test "the page still works when nothing can be saved" {
   tab.press_in("Temperature at 0 m", "right")
   expect reading(tab, "Temperature at 0 m") == "31.1 °C"
 }
+
+test "she's told when her saved import can't be read" {
+  tab = open_tab("/")
+  import_readings(tab, "100,21.3,14.7\n1100,13.9,8.1")
+  stored = tab.stored(:local, "desk") else panic("nothing was saved")
+  tab.store(:local, "desk", stored.replace("26.5", "26.6"), is_heard: false)
+  tab.reload()
+  expect tab.has_text(css("main"), "Your saved work couldn't be read")
+}
