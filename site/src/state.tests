@@ -204,3 +204,24 @@ test "she's told when her saved import can't be read" {
   tab.reload()
   expect tab.has_text(css("main"), "Your saved work couldn't be read")
 }
+
+test "whatever makes saved work unreadable, she's warned before it's replaced, and it's set aside" {
+  set_time_limit(120s)
+  tab = open_tab("/")
+  warning = css("main > [role=alert].alert")
+  expect tab.count(warning) == 0
+  tab.type("Surface temperature", "31")
+  stored = tab.stored(:local, "desk") else panic("nothing was saved")
+  for damaged in [
+    stored.replace("loaded_gun", "newer_sample"),
+    stored.replace("18.8", "28.8"),
+    stored.replace("}", ""),
+  ] {
+    tab.store(:local, "desk", damaged)
+    expect tab.count(warning) == 1
+    tab.reload()
+    expect tab.count(warning) == 1 and tab.stored(:local, "desk") == damaged
+    tab.type("Surface temperature", "31")
+    expect tab.count(warning) == 0 and tab.stored(:local, "desk.unread") == damaged
+  }
+}
