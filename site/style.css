@@ -34,6 +34,8 @@ main {
 
 .masthead h1 { font-size: 1.7rem; line-height: 1.1 }
 
+main > .alert { grid-column: 1 / -1; margin: 0 }
+
 .toolbar { --gap: 0.4rem }
 .toolbar > button { border: 1px solid var(--border) }
 .toolbar > button:not(:hover) { background: var(--card) }

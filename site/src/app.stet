@@ -22,6 +22,11 @@ view Page() {
       </hgroup>
       <Toolbar/>
     </header>
+    if state.is_saved_work_unreadable {
+      <p class="alert danger" role="alert">
+        "Your saved work couldn't be read. Try reloading first, since any change here will replace it."
+      </p>
+    }
     <section class="panel" aria-label="Chart">
       <div class="caption">
         <p>

@@ -29,6 +29,7 @@ var slider_draft: Profile? = none
 var slider_hold = SliderHold.free
 
 pub live desk = @saved.value
+pub live is_saved_work_unreadable = @saved.is_unreadable
 pub live sounding = @desk.sounding
 pub live profile = @drag?.gesture.draft else @slider_draft else @sounding.adjusted
 pub live forecast = Forecast(@profile)

@@ -223,5 +223,6 @@ test "whatever makes saved work unreadable, she's warned before it's replaced, a
     expect tab.count(warning) == 1 and tab.stored(:local, "desk") == damaged
     tab.type("Surface temperature", "31")
     expect tab.count(warning) == 0 and tab.stored(:local, "desk.unread") == damaged
+    tab.store(:local, "desk.unread", none)
   }
 }
