@@ -74,6 +74,14 @@ test "the top is unknown for a bubble that's still dry, or still coasting, where
   }
 }
 
+test "a bubble that saturates just where the readings end isn't called dry" {
+  tab = open_tab("/")
+  import_readings(tab, "0,30,20\n1260,15,0")
+  expect figure(tab, "cloud_base") == "1,260 m"
+  expect tab.texts(css(".verdict p"))
+    == ["The cloud is still growing at 1,260 m, where the readings end."]
+}
+
 // Loaded gun, up to its reading at 5,600 m.
 const cut_off = """
   360,26.5,20.0
