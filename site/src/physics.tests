@@ -40,8 +40,18 @@ fn outcome_of(fate: Fate) -> Outcome {
   }
 }
 
+// The verdict and the figures come from separate climbs.
+fn expect_one_base(forecast: Forecast) {
+  match forecast.fate {
+    :stalls(height) => if forecast.cloud_base is some(base) { expect height <= base }
+    :cloud(base, _) | :towers(base, _) => { expect forecast.cloud_base == base }
+    :escapes(base, _) => { expect forecast.cloud_base == base }
+  }
+}
+
 fn expect_same_fate(forecast: Forecast, air: Profile, slack: F64) {
   (fate, base) = (forecast.fate, forecast.cloud_base)
+  expect_one_base(forecast)
   expect nudges(slack).any(nudge => fly(air, base, nudge).outcome() == outcome_of(fate))
 
   (colder, warmer) = (fly(air, base, -slack), fly(air, base, slack))
@@ -124,6 +134,16 @@ test "an invented day's figures are the slow model's" (seed: u32) {
 
 test "so are those of a bubble that only just coasts through a steep inversion" {
   expect_same_figures(profile_of([(0, 21.4, 12.8), (102, 22.4, 15.0)]))
+}
+
+// The air is cold enough that no bubble stalls first.
+test "the verdict has the figures' cloud base, however near to it the readings end" (seed: u32) {
+  surface = invented_day(seed).surface()
+  low: List<Row> = [(0, surface.temperature, surface.dew_point), (1, -120.0, -120.0)]
+  base = cloud_base(profile_of(low + [(9000, -120.0, -120.0)])) else panic("no day is that dry")
+  for ceiling in max(base - 2, 2)..=base + 2 {
+    expect_one_base(Forecast(profile_of(low + [(ceiling, -120.0, -120.0)])))
+  }
 }
 
 type Column = List<Temperature> where 1 <= it.size <= 8
