@@ -37,14 +37,13 @@ pub fn fate_of(profile: Profile) -> Fate {
 
   var parcel = Parcel.at_surface(profile)
   var energy = starting_energy
-  var base: Height? = none
+  var base: Height? = if parcel.is_saturated { 0 } else { none }
   var balance: Height? = none
 
   while parcel.height < profile.highest().height {
     invariant if base is some(bottom) { bottom <= parcel.height }
     invariant if balance is some(top) { base is some(bottom) and bottom <= top <= parcel.height }
 
-    if parcel.is_saturated and base is none { base = parcel.height }
     higher = parcel.next(profile)
     gain = parcel.energy_to(higher)
     if energy + gain <= 0.0 {
@@ -54,6 +53,7 @@ pub fn fate_of(profile: Profile) -> Fate {
     if parcel.is_saturated or gain < 0.0 { energy += gain }
     if parcel.is_saturated and gain > 0.0 { balance = higher.height }
     parcel = higher
+    if parcel.is_saturated and base is none { base = parcel.height }
   }
 
   if balance is some(top) and not parcel.is_buoyant() { return settle(base, top) }
