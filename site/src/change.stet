@@ -16,13 +16,24 @@ pub fn Change.apply(self, edit desk: Desk, edit history: History) {
     }
   }
 
+  // Work on one day never costs her the work on another.
+  claim every day: Day {
+    desk.sounding_of(day) == old desk.sounding_of(day) or match self {
+      :adjust(_) | :restore => day == old desk.day
+      :open_own(_) => day is none
+      :open(_) => false
+      :undo | :redo => true
+    }
+  }
+
   claim match self {
     :adjust(adjusted) => desk.day == old desk.day and desk.sounding.adjusted == adjusted
     :restore => desk.day == old desk.day and desk.sounding.adjusted == old desk.sounding.morning
     :open(day) => if old desk.sounding_of(day) is some(left) {
       desk.day == day and desk.sounding == left
     }
-    :open_own(readings) => desk.day is none and desk.sounding.morning == readings
+    :open_own(readings) =>
+      desk.day is none and desk.sounding.morning == readings and desk.sounding.adjusted == readings
     :undo => identical(desk, undone(old desk, old history))
     :redo => identical(desk, redone(old desk, old history))
   }
