@@ -9,10 +9,13 @@ import ./profile { Level, Profile, Temperature, hottest }
 // in order, and this tries each tenth of a degree where a bisection could miss the first.
 pub fn warmth_needed(profile: Profile) -> Temperature? {
   spec start = coolest_to_try(profile)
-  claim if result is some(needed) { needed >= start and breaks_through_at(profile, needed) }
+  claim if result is some(needed) {
+    needed >= start and fate_of(warmed_to(profile, needed)) is :towers(_, _) | :escapes(_, _)
+  }
+
   claim every cooler: Temperature {
     if start <= cooler and (result is none or result is some(needed) and cooler < needed) {
-      not breaks_through_at(profile, cooler)
+      fate_of(warmed_to(profile, cooler)) is :stalls(_) | :cloud(_, _)
     }
   }
 

@@ -36,6 +36,10 @@ pub fn Forecast.new(profile: Profile) -> Forecast {
     result.cloud_top == :at(top)
   }
 
+  // A bubble that stalls in clear air is given no cloud.
+  claim (result.cloud_top == :no_cloud)
+    == (result.fate is :stalls(_) and not result.is_buoyant_at_top())
+
   // A cloud top is never made up for air that wasn't measured.
   claim if result.cloud_top is :at(top) { top <= profile.highest().height }
   claim if result.fate is :escapes(_, _) { result.cloud_top == :unknown }

@@ -116,6 +116,14 @@ pub fn Profile.move(edit self, index: Size, height: Int) {
     @levels[index].height == height
   }
 
+  claim if height >= @levels[index + 1].height {
+    @levels[index].height == @levels[index + 1].height - 1
+  }
+
+  claim if height <= @levels[index - 1].height {
+    @levels[index].height == @levels[index - 1].height + 1
+  }
+
   @levels[index].height = height.clamp(@levels[index - 1].height + 1, @levels[index + 1].height - 1)
 }
 
