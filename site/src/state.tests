@@ -226,3 +226,12 @@ test "whatever makes saved work unreadable, she's warned before it's replaced, a
     tab.store(:local, "desk.unread", none)
   }
 }
+
+test "a tab that slept through a save that it can't read warns her too" {
+  tab = open_tab("/")
+  tab.type("Surface temperature", "31")
+  tab.store(:local, "desk", "from a newer version", is_heard: false)
+  tab.press_in("Temperature at 0 m", "right")
+  expect tab.stored(:local, "desk") == "from a newer version"
+  expect tab.has_text(css("main"), "Your saved work couldn't be read")
+}
