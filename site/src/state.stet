@@ -42,18 +42,22 @@ fn follow_other_tab() {
   @outside_changes += 1
 }
 
+// A tab that's frozen isn't told of another's saves. Returns true if it had missed one.
+fn catch_up() -> Bool {
+  (seen, was_warned) = (copy @desk, @saved.is_unreadable)
+  @saved.read_again()
+  if @saved.is_unreadable { return not was_warned }
+  if @desk == seen { return false }
+  toasts.show("Another tab had newer work, which is shown now. Your last change wasn't made.")
+  true
+}
+
 fn make(change: Change) {
   drop_preview()
+
+  // After a missed save, the change was meant for an older desk, and perhaps for another day.
+  if catch_up() { return }
   var edited = copy @desk
-
-  // A tab that's frozen isn't told of another's saves. Its change was then meant for an older desk,
-  // and perhaps for another day.
-  @saved.read_again()
-  if @desk != edited {
-    toasts.show("Another tab had newer work, which is shown now. Your last change wasn't made.")
-    return
-  }
-
   change.apply(edit edited, edit @history)
   @saved.set(edited)
 }
