@@ -1,3 +1,4 @@
+import json
 import ./helpers { profile_of }
 import ./samples { Sample }
 
@@ -69,6 +70,7 @@ fn follow(steps: [Step]) {
     if step == :undo { at = max(at - 1, 0) }
     if step == :redo { at = min(at + 1, versions.size - 1) }
     expect_same(desk, versions[at])
+    expect_same(json.decode<Desk>(json.encode(desk)), versions[at])
   }
 }
 
