@@ -17,7 +17,8 @@ pub view Guide() {
       <strong>"Orange lifts it, and blue holds it down. "</strong>
       "It leaves the ground with {starting_energy} J/kg, spends that where it's colder than the air, "
       "and earns more where it's a warm cloud. It has broken through if its cloud is "
-      "{towering_depth / 1000} km deep, or if it's still climbing where the readings end."
+      "{towering_depth / 1000} km deep, or if it's still climbing where the readings end. A cloud "
+      "that coasts past its last warm air sinks back to it, so that doesn't count as climbing."
     </p>
     <p>
       <strong>"It never mixes with the air around it. "</strong>
