@@ -16,15 +16,20 @@ It's written in Stet, whose pages are experimental, and has only been tried in C
 
 ## Open questions about the brief
 
-- **Is the top unknown even if a lid stops the bubble?** The page says so whenever the parcel is buoyant at the highest reading. The verdict still says where the bubble stalls, and the sky draws its cloud that far, under a question mark.
 - **Should a rising energy that the readings cut off say so?** Here it's the sum up to the highest reading, with no mark. Loaded gun has 2,545 J/kg, but shows 383 if its readings end at 5,600 m. It could read "At least 383".
-- **What is breaking through?** Here it's making a cloud 3 km deep, or still climbing where the readings end, however low that is. A bubble starts with 12.5 J/kg, which is 5 m/s. It spends that where it's cold, and gains more only where it's a warm cloud.
 - **Has a cloud stalled if it coasts out of the readings?** Here a cloud settles where it was last warm, even if it gets to the highest reading with 300 J/kg left. But a bubble that coasts there and was never a warm cloud keeps climbing, so colder air can turn a breakthrough into a stall. Both could have an unknown top.
 - **Which warmth is needed, if several ranges break through?** A warmer bubble can fail where a cooler one gets through, as when its higher base leaves the cloud too shallow. Here a stuck bubble is given the next temperature up that works, and one that's through is given the coolest of all. So one day needs 22.8 °C when it's at 22.7, and 14.1 °C when it's at 22.9. It could say 22.8 for both.
-- **Which lid counts, if there are several?** Here the lid's strength is all the cold air below the warm layer that has the most rising energy. So Fair weather shows 0 J/kg, though its cloud is capped. It could be the cold air that stops the bubble.
-- **Should moisture aloft affect the bubble?** Here it doesn't. The parcel never mixes, and there's no virtual temperature correction, so the shading is exactly the gap between two curves. Tools that make that correction usually report somewhat more energy.
 
 ## The rules
+
+- **A bubble starts with 12.5 J/kg,** which is 5 m/s. It spends that where it's cold, and gains more only where it's a warm cloud.
+- **It has broken through** if its cloud is 3 km deep, or if it's still climbing where the readings end, however low that is.
+- **The top is unknown whenever the parcel is buoyant at the highest reading,** even over a lid. The verdict still says where the bubble stalls, and the sky draws its cloud that far, under a question mark.
+- **The lid's strength** is all the cold air below the warm layer that has the most rising energy. So Fair weather's is 0 J/kg, though its cloud is capped.
+- **Moisture aloft doesn't affect the bubble.** The parcel never mixes, and there's no virtual temperature correction, so the shading is exactly the gap between two curves. Tools that make that correction usually report somewhat more energy.
+- **Where two dots overlap,** a drag to the right takes the temperature, and one to the left takes the dew point.
+
+## What's proved and what's tested
 
 These are proved for every input, and each says where its proof stops:
 
@@ -33,7 +38,7 @@ These are proved for every input, and each says where its proof stops:
 - **Restoring brings back the open day's morning readings exactly.** For a sample, those are always the sample's own, after any amount of undo, a reload or another tab's work. (desk.stet)
 - **No adjustment, restoring or change of day alters any day's morning readings,** and work on one day alters no other. That each control asks for the right change is only tested. (desk.stet, change.stet)
 - **Undo straight after a change brings back every day as it was,** and so does redo straight after an undo. That imported readings come through several undos in a row, or a reload, is only tested. (change.stet)
-- **If the lifted parcel is warmer than the highest reading, the cloud top reads "Unknown".** Its note then gives no height, and a deep cloud's verdict says only where the bubble stops. Otherwise a cloud that settles has its top reported, and that's never above the highest reading, though rounding to ten meters can show it up to 5 m above. The parcel's temperature is only tested, and so are the other verdicts, the chart's marker, the sky, and putting the words on the page. (forecast.stet, wording.stet)
+- **If the lifted parcel is warmer than the highest reading, the cloud top reads "Unknown".** Its note then gives no height, and a deep cloud's verdict says only where the bubble stops. Otherwise a cloud that settles has its top reported, and before it's rounded, that's never above the highest reading. The parcel's temperature is only tested, and so are the other verdicts, the chart's marker, the sky, and putting the words on the page. (forecast.stet, wording.stet)
 - **The warmth that's worked out does break through, and nothing cooler does,** counting up from the present temperature, or from the dew point if the bubble is already through. It's at or below the present temperature just when the bubble is through. How far a bubble gets, and the words for the warmth, are only tested. (breakthrough.stet)
 - **Every profile gets a forecast,** without a panic or an endless loop. (forecast.stet)
 
@@ -52,9 +57,9 @@ These are only tested:
 
 ## Limits
 
-A profile has 2 to 200 levels, up to 40 km above the ground, with temperatures in tenths of a degree from -120 to 60 °C. Its lowest and highest levels can't be moved or removed. Heights are above the ground on the page, and above the sea in files. The surface pressure is the standard one for the ground's elevation. There's room for one imported sounding at a time.
+A profile has 2 to 200 levels, up to 40 km above the ground, with temperatures in tenths of a degree from -120 to 60 °C. Its lowest and highest levels can't be moved or removed. Heights are above the ground on the page, and above the sea in files. The surface pressure is the standard one for the ground's elevation. There's room for one imported sounding at a time. Heights that are worked out are rounded to ten meters, which may show a cloud top up to 5 m above the highest reading.
 
-Undo goes back 200 steps, and each press of an arrow key is one. Tabs share one desk, so a change in one drops the others' undo history, drags and half-typed entries. A tab that has missed a save catches up at its next change, and says that the change wasn't made. A browser that's killed can lose its last minute of saves.
+Undo goes back 200 steps, and each press of an arrow key is one. Tabs share one desk, so a change in one drops the others' undo history, drags and half-typed entries. A tab that has missed a save catches up at its next change, and says that the change wasn't made. Saved work stays in the browser's local storage, under `desk`, and later versions of the page must still load it. A browser that's killed can lose its last minute of saves there.
 
 ## The code
 
