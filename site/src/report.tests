@@ -1,5 +1,5 @@
 import test_tabs { BrowserTab, css, open_tab }
-import ./screen { figure, headline, import_readings, note }
+import ./screen { figure, headline, import_readings, note, passes_through }
 
 with test_tabs
 
@@ -31,13 +31,19 @@ test "a storm has passed the warmth that it needs" {
     and note(tab, "warmth") == "Reached: 0.2° cooler than it is now"
 }
 
-test "no warmth is promised to spare, since a little cooling may stop the bubble" {
+test "the warmth that's reached stops short of any cooler temperature that stalls" {
   tab = open_tab("/")
   import_readings(tab, "2549,22.9,14.1\n4590,4.0,3.3\n4807,2.8,-0.1\n6026,-2.8,-3.4")
-  expect headline(tab) == "It keeps climbing" and figure(tab, "warmth") == "14.1 °C"
-  expect note(tab, "warmth") == "Reached: 8.8° cooler than it is now"
-  tab.type("Surface temperature", "22.7")
-  expect headline(tab) == "It makes a cloud, then stalls"
+  for (surface, verdict, needed, gap) in [
+    ("22.9", "It keeps climbing", 22.8, "Reached: 0.1° cooler than it is now"),
+    ("22.8", "It keeps climbing", 22.8, "Just reached"),
+    ("22.7", "It makes a cloud, then stalls", 22.8, "0.1° warmer than it is now"),
+    ("15", "It keeps climbing", 14.1, "Reached: 0.9° cooler than it is now"),
+  ] {
+    tab.type("Surface temperature", surface)
+    expect figure(tab, "warmth") == "{needed} °C" and note(tab, "warmth") == gap
+    expect headline(tab) == verdict and passes_through(tab, ".breakthrough", needed, 0)
+  }
 }
 
 test "a lid that no warmth can break says so" {
