@@ -19,6 +19,13 @@ pub fn warmth_needed(profile: Profile) -> Temperature? {
     }
   }
 
+  // If the warmth is reached, no cooling that stops short of it can make the bubble stall.
+  claim every between: Temperature {
+    if result is some(needed) and needed <= between <= profile.levels[0].temperature {
+      fate_of(warmed_to(profile, between)) is :towers(_, _) | :escapes(_, _)
+    }
+  }
+
   // She's never told that a stuck bubble is warm enough, or that one that's through needs more.
   claim fate_of(profile).breaks_through()
     == (result is some(needed) and needed <= profile.levels[0].temperature)

@@ -87,6 +87,12 @@ pub fn Figure.note(self, forecast: Forecast, surface: Temperature) -> Text {
       | "Still buoyant at the highest reading, past the lid"
   }
 
+  // It calls the warmth reached just when the ground is at least that warm.
+  claim if self == :warmth {
+    (result == "Just reached" or result.starts_with("Reached"))
+      == (forecast.warmth_needed is some(needed) and needed <= surface)
+  }
+
   match self {
     :cloud_base => base_note(forecast)
     :cloud_top => top_note(forecast)
