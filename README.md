@@ -18,7 +18,6 @@ It's written in Stet, whose pages are experimental, and has only been tried in C
 
 - **Should a rising energy that the readings cut off say so?** Here it's the sum up to the highest reading, with no mark. Loaded gun has 2,545 J/kg, but shows 383 if its readings end at 5,600 m. It could read "At least 383".
 - **Has a cloud stalled if it coasts out of the readings?** Here a cloud settles where it was last warm, even if it gets to the highest reading with 300 J/kg left. But a bubble that coasts there and was never a warm cloud keeps climbing, so colder air can turn a breakthrough into a stall. Both could have an unknown top.
-- **Which warmth is needed, if several ranges break through?** A warmer bubble can fail where a cooler one gets through, as when its higher base leaves the cloud too shallow. Here a stuck bubble is given the next temperature up that works, and one that's through is given the coolest of all. So one day needs 22.8 °C when it's at 22.7, and 14.1 °C when it's at 22.9. It could say 22.8 for both.
 
 ## The rules
 
@@ -39,7 +38,7 @@ These are proved for every input, and each says where its proof stops:
 - **No adjustment, restoring or change of day alters any day's morning readings,** and work on one day alters no other. That each control asks for the right change is only tested. (desk.stet, change.stet)
 - **Undo straight after a change brings back every day as it was,** and so does redo straight after an undo. That imported readings come through several undos in a row, or a reload, is only tested. (change.stet)
 - **If the lifted parcel is warmer than the highest reading, the cloud top reads "Unknown".** Its note then gives no height, and a deep cloud's verdict says only where the bubble stops. Otherwise a cloud that settles has its top reported, and before it's rounded, that's never above the highest reading. The parcel's temperature is only tested, and so are the other verdicts, the chart's marker, the sky, and putting the words on the page. (forecast.stet, wording.stet)
-- **The warmth that's worked out does break through, and nothing cooler does,** counting up from the present temperature, or from the dew point if the bubble is already through. It's at or below the present temperature just when the bubble is through. How far a bubble gets, and the words for the warmth, are only tested. (breakthrough.stet)
+- **When the warmth is called reached, a bubble breaks through at every tenth of a degree from it up to the present temperature.** It's called reached just when the bubble is through. It's never below the dew point, and unless it's at the dew point, a tenth less stalls. A stuck bubble is given the first warmer tenth that breaks through, if there's one up to 60 °C. How far a bubble gets, printing the degrees and the chart's marker are only tested. (breakthrough.stet, wording.stet)
 - **Every profile gets a forecast,** without a panic or an endless loop. (forecast.stet)
 
 The compiler checks that the page saves only through the function that makes those changes (app.stet), and that only the import dialog calls `state.open_own` (package.stet). That the rest of state.stet never asks for an import is only tested.

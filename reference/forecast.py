@@ -71,9 +71,14 @@ def describe(elevation, rows):
 
 
 def breakthrough(elevation, rows):
-    for tenths in range(round(rows[0][2] * 10), 601):
-        if fate(elevation, with_surface(rows, tenths / 10))[0] in ("towers", "escapes"):
-            return tenths / 10
+    def is_through(tenths):
+        return fate(elevation, with_surface(rows, tenths / 10))[0] in ("towers", "escapes")
+
+    present, dew_point = round(rows[0][1] * 10), round(rows[0][2] * 10)
+    if not is_through(present):
+        return next((tenths / 10 for tenths in range(present, 601) if is_through(tenths)), None)
+    stalls = [tenths for tenths in range(dew_point, present) if not is_through(tenths)]
+    return (stalls[-1] + 1 if stalls else dew_point) / 10
 
 
 source = open("site/src/samples.stet").read() + open("site/src/forecast.tests").read()

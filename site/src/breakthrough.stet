@@ -2,19 +2,28 @@
 import ./fate { fate_of }
 import ./profile { Level, Profile, Temperature, hottest }
 
-// Returns the coolest surface temperature at which a bubble breaks through, with the moisture and
-// the air aloft as they are. Returns none if even the hottest isn't enough.
+// A stuck bubble needs the first warmer surface temperature at which it breaks through, or none if
+// even the hottest isn't enough. One that's through needs the coolest that it could fall to without
+// stalling on the way, down to the dew point. The moisture and the air aloft stay as they are.
 //
 // Warmth raises a cloud's base, which can make a tower too shallow to count. So the answers aren't
-// in order, and this tries each tenth of a degree where a bisection could miss the first.
+// in order, and this tries each tenth of a degree where a bisection could miss a gap.
 pub fn warmth_needed(profile: Profile) -> Temperature? {
-  spec start = coolest_to_try(profile)
   claim if result is some(needed) {
-    needed >= start and fate_of(warmed_to(profile, needed)) is :towers(_, _) | :escapes(_, _)
+    fate_of(warmed_to(profile, needed)) is :towers(_, _) | :escapes(_, _)
   }
 
+  // No smaller warming frees a stuck bubble.
   claim every cooler: Temperature {
-    if start <= cooler and (result is none or result is some(needed) and cooler < needed) {
+    if profile.levels[0].temperature <= cooler
+        and (result is none or result is some(needed) and cooler < needed) {
+      fate_of(warmed_to(profile, cooler)) is :stalls(_) | :cloud(_, _)
+    }
+  }
+
+  // A tenth of a degree less isn't enough, or would be below the dew point.
+  claim every cooler: Temperature {
+    if result is some(needed) and cooler == needed - 0.1 and cooler >= profile.levels[0].dew_point {
       fate_of(warmed_to(profile, cooler)) is :stalls(_) | :cloud(_, _)
     }
   }
@@ -33,27 +42,18 @@ pub fn warmth_needed(profile: Profile) -> Temperature? {
   // Nor is she offered a temperature that the surface air couldn't have without losing moisture.
   claim if result is some(needed) { needed >= profile.levels[0].dew_point }
 
-  var trial = coolest_to_try(profile)
-  while not breaks_through_at(profile, trial) {
-    if trial == hottest { return none }
-    trial += 0.1
+  surface = profile.surface()
+  var trial = surface.temperature
+  if fate_of(profile).breaks_through() {
+    while trial > surface.dew_point and breaks_through_at(profile, trial - 0.1) { trial -= 0.1 }
+  } else {
+    while not breaks_through_at(profile, trial) {
+      if trial == hottest { return none }
+      trial += 0.1
+    }
   }
 
   trial
-}
-
-// A bubble that's stuck needs more warmth than it has. One that's through could have made do with
-// less, down to the dew point.
-fn coolest_to_try(profile: Profile) -> Temperature {
-  claim result
-    == if fate_of(profile) is :towers(_, _) | :escapes(_, _) {
-      profile.levels[0].dew_point
-    } else {
-      profile.levels[0].temperature
-    }
-
-  surface = profile.surface()
-  if fate_of(profile).breaks_through() { surface.dew_point } else { surface.temperature }
 }
 
 fn breaks_through_at(profile: Profile, temperature: Temperature) -> Bool {

@@ -2,7 +2,7 @@
 import random
 import ./fate { Fate }
 import ./forecast { Forecast }
-import ./helpers { Row, profile_of }
+import ./helpers { Row, levels_of, profile_of }
 import ./parcel { lift }
 import ./profile { Level, Profile, Temperature, nearest_temperature, to_float }
 import ./samples { Sample }
@@ -70,18 +70,20 @@ fn first_step_error(air: Profile) -> F64 {
   change * change / (6.0 * (min(below, above) + 273.15))
 }
 
-// The model's bubble has to break through at the reported warmth, and at no tenth before it.
+// The model's bubble has to break through at the reported warmth, and at each tenth from there up
+// to the present temperature. It has to stall a tenth below that warmth, unless that's under the
+// dew point, and at each tenth on the way up to it.
 fn expect_same_warmth(forecast: Forecast, air: Profile, slack: F64) {
   surface = air.levels[0]
-  start = if forecast.fate.breaks_through() { surface.dew_point } else { surface.temperature }
-  for tenths in start.units..=(forecast.warmth_needed?.units else 600) {
+  (present, needed) = (surface.temperature.units, forecast.warmth_needed?.units else 601)
+  coolest = max(min(present, needed - 1), surface.dew_point.units)
+  for tenths in coolest..=min(max(present, needed), 600) {
     temperature = Temperature.units(tenths)
     levels = [Level { ..surface, temperature }] + air.levels[1..]
     warmed = Profile.from_levels(air.elevation, levels) else panic("it's not below the dew point")
     base = lift(warmed).first_where(parcel => parcel.is_saturated)?.height
     expect nudges(slack + first_step_error(warmed)).any(
-      nudge => (fly(warmed, base, nudge).outcome() is :towers | :escapes)
-        == (forecast.warmth_needed == temperature)
+      nudge => (fly(warmed, base, nudge).outcome() is :towers | :escapes) == (tenths >= needed)
     )
   }
 }
@@ -134,6 +136,13 @@ test "an invented day's figures are the slow model's" (seed: u32) {
 
 test "so are those of a bubble that only just coasts through a steep inversion" {
   expect_same_figures(profile_of([(0, 21.4, 12.8), (102, 22.4, 15.0)]))
+}
+
+test "so are those of a day that breaks through in two separate ranges of warmth" {
+  rows: List<Row> = [
+    (0, each(15.0, 22.7, 22.9), 14.1), (2041, 4.0, 3.3), (2258, 2.8, -0.1), (3477, -2.8, -3.4),
+  ]
+  expect_same_figures(Profile.from_levels(2549, levels_of(rows)) else panic("they keep the rules"))
 }
 
 // The air is cold enough that no bubble stalls first.

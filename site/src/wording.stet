@@ -129,7 +129,6 @@ fn top_note(forecast: Forecast) -> Text {
   }
 }
 
-// A bubble may stall at some of the temperatures in between, so the gap isn't warmth to spare.
 fn warmth_note(warmth_needed: Temperature?, surface: Temperature) -> Text {
   needed = warmth_needed else return "Warmth alone won't do it"
   if needed > surface { return "{needed - surface}° warmer than it is now" }
