@@ -26,6 +26,47 @@ test "a mistake is pointed out, and the text is kept if the dialog is closed" {
   expect tab.value(css("#readings-text")) == "0,20,10\n500,15,16"
 }
 
+test "other units and a missing ground are refused, and her work is left as it was" {
+  tab = open_tab("/")
+  import_readings(tab, "100,21.3,14.7\n1100,13.9,8.1")
+  tab.type("Surface temperature", "25")
+  tab.type("Surface temperature", "26")
+  tab.click("Undo")
+  saved = tab.stored(:local, "desk") else panic("nothing was saved")
+
+  wrong_units = "Line 1: Heights have to be in meters, and temperatures in °C."
+  for (readings, complaint) in [
+    ("height_ft,temperature_c,dew_point_c\n0,30,22\n3281,20,15\n19685,-15,-25", wrong_units),
+    ("Height (m), Temp (°F), Dew (°F)\n0,55,50\n1000,43,38", wrong_units),
+    (
+      "height_m,temperature_c,dew_point_c\nNaN,NaN,NaN\n760,22.4,18.8\n1560,16,15.2",
+      "Line 2: A reading is missing here.",
+    ),
+  ] {
+    import_readings(tab, readings)
+    expect tab.texts(css("dialog [role=alert]")) == [complaint]
+    tab.click("Cancel")
+    expect reading(tab, "Temperature at 0 m") == "25.0 °C" and tab.stored(:local, "desk") == saved
+  }
+
+  tab.click("Redo")
+  expect reading(tab, "Temperature at 0 m") == "26.0 °C"
+  tab.click("Restore morning")
+  expect reading(tab, "Temperature at 0 m") == "21.3 °C"
+}
+
+test "a heading is skipped if a unit or NaN is only part of a word in it" {
+  tab = open_tab("/")
+  import_readings(tab, """
+    Afternoon flight from Nantes
+    height_m,temperature_c,dew_point_c
+    0,30,22
+    1000,20,15
+    6000,-15,-25
+    """)
+  expect headline(tab) == "It keeps climbing" and figure(tab, "cloud_base") == "1,020 m"
+}
+
 test "the top is unknown if the readings end in buoyant air above a lid" {
   tab = open_tab("/")
   import_readings(tab, "0,26,16\n500,28,10\n5000,-20,-30")
