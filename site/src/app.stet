@@ -4,6 +4,7 @@ import ./chart { Chart, Legend }
 import ./guide { Guide }
 import ./keys
 import ./readings_table { ReadingsTable }
+import ./readings_text { parse_readings }
 import ./report { Report }
 import ./sky { Sky }
 import ./state
@@ -12,6 +13,9 @@ import ./toolbar { DownloadButton, ToolPicker, Toolbar }
 
 // No handler, now or later, saves a desk without going through the rules in change.stet.
 claim never uses Storage.set except [state.make]
+
+// Nor does one import readings that were refused, or any but those that were read.
+claim before state.open_own(readings) { parse_readings returned readings }
 
 view Page() {
   <main on.keydown={keys.press(event)}>

@@ -11,6 +11,8 @@ test "a bad line is refused by its number" {
     ("0,9,5\n100,9", Problem.wrong_cell_count, 2),
     ("0,9,5\n100,,9,5", Problem.wrong_cell_count, 2),
     ("O,9,5\n100,9,5\n200,9,5", Problem.bad_height, 1),
+    ("0,9,5\nNaN,NaN,NaN\n200,9,5", Problem.bad_height, 2),
+    ("0,NaN,NaN\n100,9,5\n200,9,5", Problem.bad_temperature, 1),
     ("0,9,5\n40001,9,5", Problem.bad_height, 2),
     ("-9,9,5\n9223372036854775807,9,5", Problem.bad_height, 2),
     ("9000,9,5\n9100,9,5", Problem.bad_ground, 1),
@@ -20,6 +22,72 @@ test "a bad line is refused by its number" {
     ("0,9,5\n100,9,5\n100,8,5", Problem.out_of_order, 3),
   )
   expect parse_readings(text) fails Unreadable { problem, line }
+}
+
+fn complaint_about(text: Str) -> (Int?, Text)? {
+  _ = parse_readings(text) catch error { return (error.line, error.problem.message) }
+  none
+}
+
+// Those after nan are harmless, though each has one of the others in it, or is a part of one.
+type Word =
+  | ft
+  | feet
+  | km
+  | f
+  | degf
+  | fahrenheit
+  | nan
+  | aloft
+  | ftp
+  | fee
+  | kmh
+  | of
+  | ff
+  | deg
+  | degc
+  | fahrenheits
+  | nantes
+  | rennan
+  | m
+
+const gaps: List<Text> = [" ", "\t", ",", "_", " (°", "), ", "/", "-", "@", "[", "`", "\{", "é"]
+
+// Each bit of `capitals` says whether one letter is in upper case.
+data Written { word: Word, capitals: u16, gap: u8 }
+
+fn heading_of(words: [Written]) -> Text {
+  var line = ""
+  for index, written in words {
+    if index > 0 { line.add(gaps[written.gap % gaps.size]) }
+    for at in 0..written.word.name.size {
+      letter = written.word.name[at..at + 1]
+      line.add(if (written.capitals >> at) % 2 == 1 { letter.upper_ascii() } else { letter })
+    }
+  }
+
+  line
+}
+
+type Heading = List<Written> where it.size <= 3
+
+test "a heading is refused just when one of its words is another unit or NaN" (
+  headings: List<Heading>,
+) {
+  var skipped = List<Text>()
+  for heading in headings {
+    text = (skipped + [heading_of(heading), "m T Td", "0,9,5", "100,8,5"]).join("\n")
+    line = skipped.size + 1
+    if heading.any(it => it.word is :ft | :feet | :km | :f | :degf | :fahrenheit) {
+      expect complaint_about(text)
+        == (line, "Heights have to be in meters, and temperatures in °C.")
+    } else if heading.any(it => it.word == :nan) {
+      expect complaint_about(text) == (line, "A reading is missing here.")
+    } else {
+      expect parse_readings(text).levels == levels_of([(0, 9.0, 5.0), (100, 8.0, 5.0)])
+      skipped.push(heading_of(heading))
+    }
+  }
 }
 
 test "there have to be from 2 to 200 readings" {
