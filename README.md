@@ -26,6 +26,7 @@ It's written in Stet, whose pages are experimental, and has only been tried in C
 - **The top is unknown whenever the parcel is buoyant at the highest reading,** even over a lid. The verdict still says where the bubble stalls, and the sky draws its cloud that far, under a question mark.
 - **The lid's strength** is all the cold air below the warm layer that has the most rising energy. So Fair weather's is 0 J/kg, though its cloud is capped.
 - **Moisture aloft doesn't affect the bubble.** The parcel never mixes, and there's no virtual temperature correction, so the shading is exactly the gap between two curves. Tools that make that correction usually report somewhat more energy.
+- **A heading is a line with no digits above an import's first reading.** It's refused if one of its words is ft, feet, km, F, degF or Fahrenheit, or else NaN, and is otherwise skipped. A word is a whole run of the letters a to z, in either case. Other names for units, such as kft or TempF, aren't noticed.
 - **Where two dots overlap,** a drag to the right takes the temperature, and one to the left takes the dew point.
 
 ## What's proved and what's tested
@@ -39,6 +40,7 @@ These are proved for every input, and each says where its proof stops:
 - **Undo straight after a change brings back every day as it was,** and so does redo straight after an undo. That imported readings come through several undos in a row, or a reload, is only tested. (change.stet)
 - **If the lifted parcel is warmer than the highest reading, the cloud top reads "Unknown".** Its note then gives no height, and a deep cloud's verdict says only where the bubble stops. Otherwise a cloud that settles has its top reported, and before it's rounded, that's never above the highest reading. The parcel's temperature is only tested, and so are the other verdicts, the chart's marker, the sky, and putting the words on the page. (forecast.stet, wording.stet)
 - **When the warmth is called reached, a bubble breaks through at every tenth of a degree from it up to the present temperature.** It's called reached just when the bubble is through. It's never below the dew point, and unless it's at the dew point, a tenth less stalls. A stuck bubble is given the first warmer tenth that breaks through, if there's one up to 60 °C. How far a bubble gets, printing the degrees and the chart's marker are only tested. (breakthrough.stet, wording.stet)
+- **Readings that are refused are never imported.** That a refusal changes nothing else, in the saved work or the undo history, is only tested. (app.stet)
 - **Every profile gets a forecast,** without a panic or an endless loop. (forecast.stet)
 
 The compiler checks that the page saves only through the function that makes those changes (app.stet), and that only the import dialog calls `state.open_own` (package.stet). That the rest of state.stet never asks for an import is only tested.
@@ -52,7 +54,7 @@ These are only tested:
   - Thirteen days are compared with reference/forecast.py, which uses other equations (forecast.tests). They agree to 1% in height and 0.3° in warmth. The page's rising energy is lower, by up to 4% on the samples and 5% on the rest, mostly because it uses the textbook rate for saturated air.
   - The parcel is also checked against textbook rates and Bolton's equivalent potential temperature.
 - **All that the page shows and does,** including its figures, curves, shading and sky, interrupted drags, the undo keys, saving, two tabs at once and a tab that has missed a save.
-- **Importing.** Good readings are taken exactly, and a bad line is refused by its number. Lines with no digits above the first reading are skipped as headings, so one that says feet or °F isn't noticed.
+- **Importing.** Good readings are taken exactly, and a bad line or heading is refused by its number.
 
 ## Limits
 

@@ -3,6 +3,8 @@
 import ./profile { Degrees, Elevation, Level, Profile, Temperature, max_height, max_levels }
 
 pub table Problem  | message: Str {
+  wrong_units      | "Heights have to be in meters, and temperatures in °C."
+  missing_reading  | "A reading is missing here."
   wrong_cell_count | "Give three numbers: the height, the temperature and the dew point."
   bad_height       | "A height has to be in whole meters, and within 40 km of the ground."
   bad_ground       | "The first reading is the ground, which has to be from -500 to 6,000 m."
@@ -28,8 +30,7 @@ pub fn write_readings(profile: Profile) -> Text {
 pub fn parse_readings(text: Str) -> Profile {
   var reader = Reader {}
   for index, line in text.lines() {
-    if line.is_blank() or (reader.levels.is_empty() and is_heading(line)) { continue }
-    reader.add(cells_of(line)) catch problem { fail Unreadable { problem, line: index + 1 } }
+    reader.read(line) catch problem { fail Unreadable { problem, line: index + 1 } }
   }
 
   if reader.levels.size < 2 { fail Unreadable { problem: :too_few, line: none } }
@@ -42,7 +43,28 @@ fn cells_of(line: Str) -> List<Str> {
 
 fn is_heading(line: Str) -> Bool { not line.bytes.any(byte => byte.is_digit()) }
 
+// Refuses a heading that changes what the readings below it mean. A word is a whole run of the
+// letters a to z, so "height_ft" has two and "°F" has one.
+fn check_heading(line: Str) {
+  var letters = ""
+  for char in line.lower_ascii().chars {
+    letters.push_char(if char is 'a'..='z' { char } else { ' ' })
+  }
+
+  words = letters.words().list()
+  if words.any(word => word is "ft" | "feet" | "km" | "f" | "degf" | "fahrenheit") {
+    fail Problem.wrong_units
+  }
+
+  if words.has("nan") { fail Problem.missing_reading }
+}
+
 type Reader { elevation: Elevation = 0, levels: List<Level> = [] }
+
+fn Reader.read(edit self, line: Str) {
+  if line.is_blank() { return }
+  if @levels.is_empty() and is_heading(line) { check_heading(line) } else { @add(cells_of(line)) }
+}
 
 fn Reader.add(edit self, cells: [Str]) {
   [height_cell, temperature_cell, dew_point_cell] = cells else fail Problem.wrong_cell_count
