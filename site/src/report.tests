@@ -1,5 +1,7 @@
 import test_tabs { BrowserTab, css, open_tab }
-import ./screen { figure, headline, import_readings, note, passes_through }
+import ./readings_text { write_readings }
+import ./samples { Sample }
+import ./screen { figure, grid_y, headline, import_readings, note, number, passes_through }
 
 with test_tabs
 
@@ -86,6 +88,35 @@ test "a bubble that saturates just where the readings end isn't called dry" {
   expect figure(tab, "cloud_base") == "1,260 m"
   expect tab.texts(css(".verdict p"))
     == ["The cloud is still growing at 1,260 m, where the readings end."]
+}
+
+const coasting = "0,30,25\n1000,20,15\n2500,10,0\n3000,18,0"
+
+test "a shallow cloud that coasts out of the readings keeps climbing, to an unknown top" {
+  tab = open_tab("/")
+  import_readings(tab, coasting)
+  expect tab.texts(css(".verdict *"))
+    == ["It keeps climbing", "The cloud is still growing at 3,000 m, where the readings end."]
+  expect figure(tab, "cloud_top") == "Unknown" and figure(tab, "warmth") == "25.0 °C"
+  expect note(tab, "cloud_top") == "Still coasting at the highest reading"
+  expect tab.count(css(".marker-top")) == 0 and passes_through(tab, ".breakthrough", 25.0, 0)
+  expect tab.count(css("#sky.stormy .unknown")) == 1 and tab.count(css("#sky [mask] .cloud")) == 1
+  expect number(tab, "#sky .bubble", "cy") == grid_y(tab, 3000)
+}
+
+test "it stalls if the readings go on until it runs out of energy" {
+  tab = open_tab("/")
+  import_readings(tab, "{coasting}\n5000,18,0")
+  expect headline(tab) == "It makes a cloud, then stalls"
+  expect figure(tab, "cloud_top") == "2,820 m" and figure(tab, "rising_energy") == "276 J/kg"
+}
+
+test "a deep cloud that coasts out of the readings has its top where it was last warm" {
+  tab = open_tab("/")
+  lines = write_readings(Sample.tropical.readings()).lines()
+  import_readings(tab, lines[..lines.size - 1].join("\n"))
+  expect headline(tab) == "It keeps climbing"
+  expect figure(tab, "cloud_top") == "14,550 m" and figure(tab, "rising_energy") == "2,543 J/kg"
 }
 
 // Loaded gun, up to its reading at 5,600 m.
