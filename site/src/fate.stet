@@ -1,6 +1,6 @@
 // How far a bubble of surface air gets by itself.
 import ./parcel { Parcel }
-import ./profile { Height, Profile }
+import ./profile { Height, Profile, max_height }
 
 // A bubble leaves the ground at 5 m/s, which is this many joules per kilogram.
 pub const starting_energy = 12.5
@@ -35,6 +35,11 @@ pub fn fate_of(profile: Profile) -> Fate {
     :escapes(_, height) => height == profile.highest().height
   }
 
+  // A bubble only stalls if it runs out of energy, and only leaves the readings if it doesn't.
+  spec is_spent = runs_out(profile, Parcel.at_surface(profile), 12.5)
+  claim if result is :stalls(_) | :cloud(_, _) { is_spent }
+  claim if result is :escapes(_, _) { not is_spent }
+
   var parcel = Parcel.at_surface(profile)
   var energy = starting_energy
   var base: Height? = if parcel.is_saturated { 0 } else { none }
@@ -43,6 +48,7 @@ pub fn fate_of(profile: Profile) -> Fate {
   while parcel.height < profile.highest().height {
     invariant if base is some(bottom) { bottom <= parcel.height }
     invariant if balance is some(top) { base is some(bottom) and bottom <= top <= parcel.height }
+    invariant is_spent == runs_out(profile, parcel, energy)
 
     higher = parcel.next(profile)
     gain = parcel.energy_to(higher)
@@ -58,6 +64,17 @@ pub fn fate_of(profile: Profile) -> Fate {
 
   if balance is some(top) and not parcel.is_buoyant() { return settle(base, top) }
   :escapes(base, parcel.height)
+}
+
+// Whether a bubble that has this much energy here has none left at some step within the readings.
+spec fn runs_out(profile: Profile, parcel: Parcel, energy: F64) -> Bool {
+  decreases max_height - parcel.height
+
+  if parcel.height >= profile.highest().height { return false }
+  higher = parcel.next(profile)
+  gain = parcel.energy_to(higher)
+  left = if parcel.is_saturated or gain < 0.0 { energy + gain } else { energy }
+  energy + gain <= 0.0 or runs_out(profile, higher, left)
 }
 
 // A cloud that overshoots sinks back, so `top` is where it was last buoyant, if it ever was.

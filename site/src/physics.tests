@@ -1,6 +1,6 @@
 // Compares every figure with slow_model.tests, on many shapes of profile.
 import random
-import ./fate { Fate }
+import ./fate { Fate, fate_of }
 import ./forecast { Forecast }
 import ./helpers { Row, levels_of, profile_of }
 import ./parcel { lift }
@@ -152,6 +152,15 @@ test "the verdict has the figures' cloud base, however near to it the readings e
   base = cloud_base(profile_of(low + [(9000, -120.0, -120.0)])) else panic("no day is that dry")
   for ceiling in max(base - 2, 2)..=base + 2 {
     expect_one_base(Forecast(profile_of(low + [(ceiling, -120.0, -120.0)])))
+  }
+}
+
+// This needs no model, so it can't share a mistake with one.
+test "if a bubble stalls, no air above the readings could have changed that" (seed: u32) {
+  day = invented_day(seed)
+  for count in 2..day.levels.size {
+    lower = Profile.from_levels(day.elevation, day.levels[..count]) else panic("it keeps the rules")
+    expect fate_of(lower).breaks_through() or fate_of(lower) == fate_of(day)
   }
 }
 

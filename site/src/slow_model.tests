@@ -113,7 +113,7 @@ pub fn cost_to_reach(path: [Bubble], top: Int, nudge: F64) -> F64 {
 
 // Where a released bubble would saturate, is last a warm cloud, and runs out of energy or of
 // readings.
-pub data Flight { base: Int?, last_warm: Int?, end: Int, escapes: Bool }
+pub data Flight { base: Int?, last_warm: Int?, end: Int, has_energy_left: Bool, ends_warm: Bool }
 
 pub fn fly(profile: Profile, base: Int?, nudge: F64) -> Flight {
   var bubble = Bubble(profile, base), energy = 5.0 * 5.0 / 2.0
@@ -126,14 +126,18 @@ pub fn fly(profile: Profile, base: Int?, nudge: F64) -> Flight {
     if lower.is_cloudy() and gained > 0.0 { last_warm = bubble.height }
   }
 
-  sinks_back = last_warm is not none and bubble.temperature + nudge <= bubble.air
-  Flight { base, last_warm, end: bubble.height, escapes: energy > 0.0 and not sinks_back }
+  ends_warm = bubble.temperature + nudge > bubble.air
+  Flight { base, last_warm, end: bubble.height, has_energy_left: energy > 0.0, ends_warm }
 }
 
 pub type Outcome = stalls | cloud | towers | escapes
 
 pub fn Flight.outcome(self) -> Outcome {
-  if @escapes { return :escapes }
+  if @has_energy_left {
+    was_deep = @base is some(bottom) and @last_warm is some(top) and top - bottom >= 3000
+    return if was_deep and not @ends_warm { :towers } else { :escapes }
+  }
+
   base = @base else return :stalls
   if @end <= base { return :stalls }
   if (@last_warm else @end) - base >= 3000 { :towers } else { :cloud }

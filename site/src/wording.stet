@@ -24,6 +24,10 @@ pub fn verdict(forecast: Forecast) -> Verdict {
     result.detail == "The bubble breaks through, but warmer air stops it at {meters(height)}."
   }
 
+  // No bubble that has broken through is said to stall.
+  claim (result.headline == "It keeps climbing")
+    == (forecast.fate is :towers(_, _) | :escapes(_, _))
+
   (headline, detail): (Text, Text) = match forecast.fate {
     :stalls(height) => (
       "It stalls in clear air",
