@@ -48,7 +48,7 @@ def fate(elevation, rows):
         if energy <= 0:
             break
     else:
-        if buoyancy > 0 or not top:
+        if buoyancy > 0 or not top or top - base < DEEP:
             return "escapes", height
     if not base:
         return "stalls", height

@@ -12,7 +12,7 @@ pub type Fate =
   | stalls(height: Height)
   | cloud(base: Height, top: Height)
   | towers(base: Height, top: Height)
-  // It's still climbing at the highest reading, with or without having made a cloud.
+  // It's still climbing or coasting at the highest reading, with or without having made a cloud.
   | escapes(base: Height?, height: Height)
 
 pub fn Fate.breaks_through(self) -> Bool { self is :towers(_, _) | :escapes(_, _) }
@@ -62,7 +62,12 @@ pub fn fate_of(profile: Profile) -> Fate {
     if parcel.is_saturated and base is none { base = parcel.height }
   }
 
-  if balance is some(top) and not parcel.is_buoyant() { return settle(base, top) }
+  // It has energy left, so it's through. Only a cloud that's already deep is taken to sink back.
+  if balance is some(top) and not parcel.is_buoyant() {
+    settled = settle(base, top)
+    if settled is :towers(_, _) { return settled }
+  }
+
   :escapes(base, parcel.height)
 }
 

@@ -85,12 +85,23 @@ test "other shapes of day agree with reference/forecast.py too" {
   expect 0.94 * energy <= forecast.rising_energy <= energy
 }
 
-test "a tenth of a degree at the highest reading decides whether the top is known" {
-  // The parcel gets to 4,000 m at between 4.3 and 4.4 degrees.
-  still_warm = Forecast(profile_of([(0, 28.0, 20.0), (2000, 8.0, 5.0), (4000, 4.3, -20.0)]))
-  just_cold = Forecast(profile_of([(0, 28.0, 20.0), (2000, 8.0, 5.0), (4000, 4.4, -20.0)]))
-  expect still_warm.cloud_top == :unknown
-  expect just_cold.cloud_top is :at(top) and 3900 < top <= 4000
+fn top_when(dew_point: Temperature, at_highest: Temperature) -> CloudTop {
+  Forecast(profile_of([
+    (0, 28.0, dew_point),
+    (2000, 8.0, 5.0),
+    (4000, at_highest, -20.0),
+  ])).cloud_top
+}
+
+test "a tenth of a degree at the highest reading decides whether a deep cloud's top is known" {
+  // The parcel saturates at 976 m, and gets to 4,000 m at between 4.6 and 4.7 degrees.
+  expect top_when(20.3, 4.6) == :unknown
+  expect top_when(20.3, 4.7) is :at(top) and 3976 <= top <= 4000
+}
+
+test "a cloud that's just short of 3 km deep there has an unknown top either way" {
+  // This one saturates at 1,013 m, and gets there at between 4.3 and 4.4 degrees.
+  expect top_when(20.0, each(4.3, 4.4)) == :unknown
 }
 
 test "the top is unknown when the parcel is buoyant at the highest reading, even above a lid" {

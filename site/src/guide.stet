@@ -17,8 +17,9 @@ pub view Guide() {
       <strong>"Orange lifts it, and blue holds it down. "</strong>
       "It leaves the ground with {starting_energy} J/kg, spends that where it's colder than the air, "
       "and earns more where it's a warm cloud. It has broken through if its cloud is "
-      "{towering_depth / 1000} km deep, or if it's still climbing where the readings end. A cloud "
-      "that coasts past its last warm air sinks back to it, so that doesn't count as climbing."
+      "{towering_depth / 1000} km deep, or if it gets to the highest reading with energy left. "
+      "If it does get there, its top is unknown, unless it's no longer warm and its cloud was "
+      "already that deep. Then the top is where it was last warm."
     </p>
     <p>
       <strong>"It never mixes with the air around it. "</strong>
