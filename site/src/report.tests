@@ -166,3 +166,17 @@ test "a tower under a lid isn't given a top either, while the parcel is buoyant 
   expect tab.texts(css(".verdict p"))
     == ["The bubble breaks through, but warmer air stops it at 4,520 m."]
 }
+
+test "rising energy that the readings cut off is given as a least amount" {
+  tab = open_tab("/")
+  tab.type("Sounding", "Early burst")
+  expect figure(tab, "rising_energy") == "At least 811 J/kg"
+  for (readings, energy) in [
+    (cut_off, "At least 383 J/kg"),
+    (coasting, "At least 276 J/kg"),
+    ("0,30,5\n1000,19,0", "At least 0 J/kg"),
+  ] {
+    import_readings(tab, readings)
+    expect figure(tab, "cloud_top") == "Unknown" and figure(tab, "rising_energy") == energy
+  }
+}
