@@ -66,6 +66,12 @@ pub fn Figure.value(self, forecast: Forecast) -> Text {
   claim if self == :cloud_top { (result == "Unknown") == (forecast.cloud_top == :unknown) }
   claim if self == :cloud_top and forecast.cloud_top is :at(top) { result == meters(top) }
 
+  // Rising energy is marked as cut off just when the top is unknown, and its number stays.
+  claim if self == :rising_energy {
+    amount = joules(forecast.rising_energy)
+    if forecast.cloud_top == :unknown { result == "At least {amount}" } else { result == amount }
+  }
+
   match self {
     :cloud_base => forecast.cloud_base.map(meters) else "Unknown"
     :cloud_top => match forecast.cloud_top {
