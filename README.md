@@ -14,10 +14,6 @@ It's written in Stet, whose pages are experimental, and has only been tried in C
     stet prove
     stet release        # writes the site to site/dist
 
-## Open questions about the brief
-
-- **Should a rising energy that the readings cut off say so?** Here it's the sum up to the highest reading, with no mark. Loaded gun has 2,545 J/kg, but shows 383 if its readings end at 5,600 m. It could read "At least 383".
-
 ## The rules
 
 - **A bubble starts with 12.5 J/kg,** which is 5 m/s. It spends that where it's cold, and gains more only where it's a warm cloud.
@@ -38,6 +34,7 @@ These are proved for every input, and each says where its proof stops:
 - **No adjustment, restoring or change of day alters any day's morning readings,** and work on one day alters no other. That each control asks for the right change is only tested. (desk.stet, change.stet)
 - **Undo straight after a change brings back every day as it was,** and so does redo straight after an undo. That imported readings come through several undos in a row, or a reload, is only tested. (change.stet)
 - **If the lifted parcel is warmer than the highest reading, the cloud top reads "Unknown".** Its note then gives no height, and a deep cloud's verdict says only where the bubble stops. Otherwise a cloud that settles has its top reported, and before it's rounded, that's never above the highest reading. The parcel's temperature is only tested, and so are the other verdicts, the chart's marker, the sky, and putting the words on the page. (forecast.stet, wording.stet)
+- **The rising energy begins "At least" just when the cloud top reads "Unknown",** even if it's 0. Its number, the sum up to the highest reading, is only tested. (wording.stet)
 - **The verdict's headline never says that a bubble stalls unless it runs out of energy within the readings,** and one that runs out is never taken to leave them. The energy that each step gains or costs is only tested, and so is whether a bubble that gets to the highest reading cold has a top. (fate.stet, wording.stet)
 - **When the warmth is called reached, a bubble breaks through at every tenth of a degree from it up to the present temperature.** It's called reached just when the bubble is through. It's never below the dew point, and unless it's at the dew point, a tenth less stalls. A stuck bubble is given the first warmer tenth that breaks through, if there's one up to 60 °C. How far a bubble gets, printing the degrees and the chart's marker are only tested. (breakthrough.stet, wording.stet)
 - **Readings that are refused are never imported.** That a refusal changes nothing else, in the saved work or the undo history, is only tested. (app.stet)

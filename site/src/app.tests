@@ -1,5 +1,5 @@
 import test_tabs { css, open_tab }
-import ./screen { headline, import_readings }
+import ./screen { figure, headline, import_readings }
 
 with test_tabs
 
@@ -8,6 +8,21 @@ test "the page fits a phone" {
   tab.resize(390, 800)
   expect not tab.overflows_horizontally(css("html"))
   expect not tab.overflows_horizontally(css(".readings"))
+}
+
+test "rising energy that's cut off fits any screen, and doesn't move the sliders" {
+  tab = open_tab("/")
+  tab.resize(each(320, 390, 1280), 600)
+  import_readings(tab, "0,30,25\n1000,20,15\n9000,-40,-50\n10000,-20,-50")
+  expect not figure(tab, "rising_energy").starts_with("At least")
+  before = tab.bounding_box(css("dl"))
+
+  tab.type("Surface dew point", "29")
+  expect figure(tab, "rising_energy").starts_with("At least")
+  expect not tab.overflows_horizontally(css("#figure-rising_energy .value"))
+  expect not tab.overflows_horizontally(css("dl"))
+  after = tab.bounding_box(css("dl"))
+  expect (after.width, after.height) == (before.width, before.height)
 }
 
 test "the smallest and the most extreme readings are drawn" {

@@ -14,5 +14,13 @@ dt { font-size: 0.8rem; font-weight: 600; color: var(--muted-foreground) }
 dd { margin: 0 }
 .value { font-size: 1.35rem; font-weight: 650; line-height: 1.3; font-variant-numeric: tabular-nums }
 
+/* "At least" may need a line of its own, so this row always has room for two. */
+:is(#figure-rising_energy, #figure-lid) .value {
+  min-height: 2lh;
+  align-content: center;
+  line-height: 1.2;
+  text-wrap: balance;
+}
+
 #figure-warmth { grid-column: 1 / -1 }
 #figure-warmth .note { min-height: 1lh }

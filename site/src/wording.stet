@@ -79,6 +79,7 @@ pub fn Figure.value(self, forecast: Forecast) -> Text {
       :at(top) => meters(top)
       :unknown => "Unknown"
     }
+    :rising_energy if forecast.cloud_top == :unknown => "At least {joules(forecast.rising_energy)}"
     :rising_energy => joules(forecast.rising_energy)
     :lid => forecast.lid_energy.map(joules) else "–"
     :warmth => if forecast.warmth_needed is some(needed) {
