@@ -36,7 +36,7 @@ These are proved for every input, and each says where its proof stops:
 - **If the lifted parcel is warmer than the highest reading, the cloud top reads "Unknown".** Its note then gives no height, and a deep cloud's verdict says only where the bubble stops. Otherwise a cloud that settles has its top reported, and before it's rounded, that's never above the highest reading. The parcel's temperature is only tested, and so are the other verdicts, the chart's marker, the sky, and putting the words on the page. (forecast.stet, wording.stet)
 - **The rising energy begins "At least" just when the cloud top reads "Unknown",** even if it's 0. Its number, the sum up to the highest reading, is only tested. (wording.stet)
 - **The verdict's headline never says that a bubble stalls unless it runs out of energy within the readings,** and one that runs out is never taken to leave them. The energy that each step gains or costs is only tested, and so is whether a bubble that gets to the highest reading cold has a top. (fate.stet, wording.stet)
-- **When the warmth is called reached, a bubble breaks through at every tenth of a degree from it up to the present temperature.** It's called reached just when the bubble is through. It's never below the dew point, and unless it's at the dew point, a tenth less stalls. A stuck bubble is given the first warmer tenth that breaks through, if there's one up to 60 °C. How far a bubble gets, printing the degrees and the chart's marker are only tested. (breakthrough.stet, wording.stet)
+- **When the warmth is called reached, a bubble breaks through at every tenth of a degree from it up to the present temperature.** It's called reached just when the bubble is through. It's never below the dew point, and unless it's at the dew point, a tenth less stalls. A stuck bubble is given the first warmer tenth that breaks through, if there's one up to 60 °C. How far a bubble gets is only tested, and so are giving the note the present temperature, printing the degrees, and the chart's marker. (breakthrough.stet, wording.stet)
 - **Readings that are refused are never imported.** That a refusal changes nothing else, in the saved work or the undo history, is only tested. (app.stet)
 - **Every profile gets a forecast,** without a panic or an endless loop. (forecast.stet)
 
@@ -56,6 +56,8 @@ These are only tested:
 ## Limits
 
 A profile has 2 to 200 levels, up to 40 km above the ground, with temperatures in tenths of a degree from -120 to 60 °C. Its lowest and highest levels can't be moved or removed. Heights are above the ground on the page, and above the sea in files. The surface pressure is the standard one for the ground's elevation. There's room for one imported sounding at a time. Heights that are worked out are rounded to ten meters, which may show a cloud top up to 5 m above the highest reading.
+
+Finding the warmth takes a climb for each tenth of a degree between it and the present temperature, so dragging is slower when they're far apart.
 
 Undo goes back 200 steps, and each press of an arrow key is one. Tabs share one desk, so a change in one drops the others' undo history, drags and half-typed entries. A tab that has missed a save catches up at its next change, and says that the change wasn't made. Saved work stays in the browser's local storage, under `desk`, and later versions of the page must still load it. A browser that's killed can lose its last minute of saves there.
 
