@@ -20,9 +20,21 @@ It's written in Stet, whose pages are experimental, and has only been tried in C
 - **It has broken through** if its cloud is 3 km deep, or if it gets to the highest reading with energy left, however low that is. If it's no longer buoyant there, and its cloud was at least 3 km deep where it was last warm, that height is its top. Any other bubble that gets there has an unknown top.
 - **The top is unknown whenever the parcel is buoyant at the highest reading,** even over a lid. The verdict still says where the bubble stalls, and the sky draws its cloud that far, under a question mark.
 - **The lid's strength** is all the cold air below the warm layer that has the most rising energy. So Fair weather's is 0 J/kg, though its cloud is capped.
-- **Moisture aloft doesn't affect the bubble.** The parcel never mixes, and there's no virtual temperature correction, so the shading is exactly the gap between two curves. Tools that make that correction usually report somewhat more energy.
-- **A heading is a line with no digits above an import's first reading.** It's refused if one of its words is ft, feet, km, F, degF or Fahrenheit, or else NaN, and is otherwise skipped. A word is a whole run of the letters a to z, in either case. Other names for units, such as kft or TempF, aren't noticed.
+- **Moisture aloft only affects the bubble through an afternoon's mixing,** which changes the ground's dew point. The parcel itself never mixes, and there's no virtual temperature correction, so the shading is exactly the gap between two curves. Tools that make that correction usually report somewhat more energy.
+- **A heading is a line with no digits above an import's first reading.** It's refused if one of its words is ft, feet, km, F, degF or Fahrenheit, or else NaN, and is otherwise skipped. A word is a whole run of the letters a to z, in either case. Other names for units, such as kft or TempF, aren't noticed, and "Fécamp" is refused for its F.
 - **Where two dots overlap,** a drag to the right takes the temperature, and one to the left takes the dew point.
+
+### The afternoon
+
+Sunshine stirs the lowest air, and mixes its moisture. The afternoon high does that to the *unmixed readings*, which are the morning's with any adjustments by hand.
+
+- **The layer.** A line starts at the high, and cools by 9.8° a kilometer. The layer's top is the first whole meter at which that line is no warmer than the unmixed temperature curve. A level is added there, on that curve, unless there is one. With 200 levels, the top is the next reading up instead. Levels below the top take the line's temperature. Both are rounded to the nearest tenth, with halves going up.
+- **Its moisture** is the mixing ratio of the unmixed dew point curve, averaged by height from the ground to the top. Each level of the layer, the top included, takes that average's dew point at its own pressure, but no more than its temperature and no less than -120 °C. The pressures are the unmixed readings'. A dew point above the boiling point at its height has no mixing ratio, and saturates the layer.
+- **The range** starts at the unmixed ground temperature, which mixes nothing. It ends at 60 °C, or at the warmest high whose top is within the readings. A high that's typed outside it stops at the end, and the page says why.
+- **Each high starts from the unmixed readings again.** A day keeps both through undo, a change of day and a reload. Restore morning drops the mixing.
+- **Any other adjustment of a mixed afternoon makes the result her new unmixed readings,** even by a surface slider. The page shows that while she's still dragging. One that ends with no reading changed leaves the mixing alone.
+- **The afternoon high to break through** is the coolest in the range at which the bubble does. If none does, it's "Over 60.0 °C" when the range gets that far, and otherwise "Unknown". Its note is "No warming needed" if the unmixed bubble is through, and otherwise always "With the lowest air mixed".
+- **The two warmths differ.** The surface warmth heats only the ground of the readings that are shown, so the bubble keeps all of its moisture. The afternoon high also mixes in the air above, which is usually drier, so the cloud starts higher and more warmth is needed. Loaded gun needs 33.6 °C at the surface alone, but a high of 36.4 °C.
 
 ## What's proved and what's tested
 
