@@ -59,6 +59,20 @@ fn saturation_mixing_ratio(temperature: F64, pressure: F64) -> F64 {
   vapor_weight * vapor_pressure / (pressure - vapor_pressure)
 }
 
+// The vapor in air that has this dew point, in kilograms for each kilogram of dry air. That grows
+// without limit as the dew point nears the boiling point, past which the formula turns negative.
+pub fn mixing_ratio(dew_point: F64, pressure: F64) -> F64 {
+  ratio = saturation_mixing_ratio(dew_point, pressure)
+  if ratio < 0.0 { F64.infinity() } else { ratio }
+}
+
+// The dew point of air that has this mixing ratio.
+pub fn dew_point(ratio: F64, pressure: F64) -> F64 {
+  vapor_pressure = pressure / (1.0 + vapor_weight / ratio)
+  exponent = (vapor_pressure / 6.112).ln()
+  243.5 * exponent / (17.67 - exponent)
+}
+
 // A parcel's upward acceleration, which is also the joules that a kilogram of it gains by rising a
 // meter.
 pub fn buoyancy(parcel: F64, surroundings: F64) -> F64 {

@@ -1,4 +1,5 @@
-import ./profile { Height, Level, Profile, Temperature }
+import random
+import ./profile { Height, Level, Profile, Temperature, nearest_temperature }
 
 // A height, a temperature and a dew point.
 pub type Row = (Height, Temperature, Temperature)
@@ -20,4 +21,27 @@ pub fn mended_profile(first: Row, second: Row, others: [Row]) -> Profile {
   }
 
   profile_of(rows.sorted().map(((height, a, b)) => (height, max(a, b), min(a, b))))
+}
+
+// A day that could happen, from arctic to tropical, with any number of lids.
+pub fn invented_day(seed: u32) -> Profile {
+  var dice = random.new(seed)
+  var height = 0, temperature = 45.0 - 75.0 * dice.float() * dice.float()
+  var levels = List<Level>()
+  for _ in 0..2 + dice.below(14) {
+    dryness = max(30.0 * dice.float() * dice.float() - 0.5, 0.0)
+    levels.push(Level {
+      height,
+      temperature: nearest_temperature(temperature),
+      dew_point: nearest_temperature(temperature - dryness),
+    })
+
+    is_lid = dice.below(4) == 0
+    depth = 20 + dice.below(if is_lid { 600 } else { 2400 })
+    cooling_per_km = if is_lid { -15.0 * dice.float() } else { 4.0 + 7.0 * dice.float() }
+    height += depth
+    temperature -= cooling_per_km * F64(depth) / 1000.0
+  }
+
+  Profile.from_levels(dice.below(4000) - 400, levels) else panic("the levels keep the rules")
 }

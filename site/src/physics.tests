@@ -1,10 +1,9 @@
 // Compares every figure with slow_model.tests, on many shapes of profile.
-import random
 import ./fate { Fate, fate_of }
 import ./forecast { Forecast }
-import ./helpers { Row, levels_of, profile_of }
+import ./helpers { Row, invented_day, levels_of, profile_of }
 import ./parcel { lift }
-import ./profile { Level, Profile, Temperature, nearest_temperature, to_float }
+import ./profile { Level, Profile, Temperature, to_float }
 import ./samples { Sample }
 import ./slow_model { Bubble, Outcome, climb, cloud_base, cost_to_reach, fly, updrafts }
 
@@ -99,29 +98,6 @@ fn expect_same_figures(air: Profile, slack: F64 = 0.005, meters: Int = 1) {
   expect_same_energies(forecast, path, slack)
   expect_same_fate(forecast, air, slack)
   expect_same_warmth(forecast, air, slack)
-}
-
-// A day that could happen, from arctic to tropical, with any number of lids.
-fn invented_day(seed: u32) -> Profile {
-  var dice = random.new(seed)
-  var height = 0, temperature = 45.0 - 75.0 * dice.float() * dice.float()
-  var levels = List<Level>()
-  for _ in 0..2 + dice.below(14) {
-    dryness = max(30.0 * dice.float() * dice.float() - 0.5, 0.0)
-    levels.push(Level {
-      height,
-      temperature: nearest_temperature(temperature),
-      dew_point: nearest_temperature(temperature - dryness),
-    })
-
-    is_lid = dice.below(4) == 0
-    depth = 20 + dice.below(if is_lid { 600 } else { 2400 })
-    cooling_per_km = if is_lid { -15.0 * dice.float() } else { 4.0 + 7.0 * dice.float() }
-    height += depth
-    temperature -= cooling_per_km * F64(depth) / 1000.0
-  }
-
-  Profile.from_levels(dice.below(4000) - 400, levels) else panic("the levels keep the rules")
 }
 
 test "the samples' figures are the slow model's" {
