@@ -1,5 +1,6 @@
-// The surface warmth that a bubble needs to break through.
+// The surface warmth, and the afternoon high, that a bubble needs to break through.
 import ./fate { fate_of }
+import ./mixing { mix, warmest_high }
 import ./profile { Level, Profile, Temperature, hottest }
 
 // A stuck bubble needs the first warmer surface temperature at which it breaks through, or none if
@@ -72,4 +73,26 @@ fn warmed_to(profile: Profile, temperature: Temperature) -> Profile {
   var warmed = copy profile
   warmed.set(0, :temperature, temperature)
   warmed
+}
+
+pub type HighNeeded =
+  // The unmixed bubble is through, at this ground temperature.
+  | no_warming(Temperature)
+  | mixed_to(Temperature)
+  | over_hottest
+  // No high in the range is enough, and the readings end too low to try a warmer one.
+  | unknown
+
+// The coolest afternoon high at which the bubble breaks through. These answers aren't in order
+// either, so it tries each tenth of a degree.
+pub fn high_needed(unmixed: Profile) -> HighNeeded {
+  if fate_of(unmixed).breaks_through() { return :no_warming(unmixed.surface().temperature) }
+  warmest = warmest_high(unmixed)
+  var high = unmixed.surface().temperature
+  while high < warmest {
+    high += 0.1
+    if fate_of(mix(unmixed, high).readings).breaks_through() { return :mixed_to(high) }
+  }
+
+  if warmest == hottest { :over_hottest } else { :unknown }
 }

@@ -1,7 +1,9 @@
 // Compares every figure with slow_model.tests, on many shapes of profile.
+import ./breakthrough { high_needed }
 import ./fate { Fate, fate_of }
 import ./forecast { Forecast }
 import ./helpers { Row, invented_day, levels_of, profile_of }
+import ./mixing { mix, warmest_high }
 import ./parcel { lift }
 import ./profile { Level, Profile, Temperature, to_float }
 import ./samples { Sample }
@@ -166,4 +168,30 @@ test "the invented days have every outcome, and often several updrafts" {
   }
 
   expect days.count(air => updrafts(climb(air, cloud_base(air)), 0.0).size >= 2) >= 10
+}
+
+// The model's bubble has to break through at the reported high, and to stall at each cooler one.
+// mixing.tests checks the mixed readings themselves.
+fn expect_same_high(unmixed: Profile) {
+  (needed, last) = match high_needed(unmixed) {
+    :no_warming(high) | :mixed_to(high) => (high.units, high.units)
+    :over_hottest => (601, 600)
+    :unknown => (601, warmest_high(unmixed).units)
+  }
+
+  for tenths in unmixed.surface().temperature.units..=last {
+    mixed = mix(unmixed, Temperature.units(tenths)).readings
+    base = lift(mixed).first_where(parcel => parcel.is_saturated)?.height
+    expect nudges(0.005)
+      .any(nudge => (fly(mixed, base, nudge).outcome() is :towers | :escapes) == (tenths == needed))
+  }
+}
+
+test "the samples' highs to break through are the slow model's" {
+  expect_same_high(Sample.all[each(0..Sample.all.size)].readings())
+}
+
+test "so is an invented day's" (seed: u32) {
+  set_time_limit(120s)
+  expect_same_high(invented_day(seed))
 }
