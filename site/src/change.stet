@@ -1,12 +1,19 @@
 // Every change that the page can make to the desk.
 import extra/undo
 import ./desk { Day, Desk }
-import ./profile { Profile }
+import ./profile { Degrees, Profile }
 
 pub type History = undo.History<Desk>
 
-// A drag, a stroke, a slider, an arrow key and a table entry all end as an `adjust`.
-pub type Change = adjust(Profile) | restore | open(Day) | open_own(Profile) | undo | redo
+// A drag, a stroke, a surface slider, an arrow key and a table entry all end as an `adjust`.
+pub type Change =
+  | adjust(Profile)
+  | set_high(Degrees)
+  | restore
+  | open(Day)
+  | open_own(Profile)
+  | undo
+  | redo
 
 pub fn Change.apply(self, edit desk: Desk, edit history: History) {
   require history.max_steps > 0
@@ -19,7 +26,7 @@ pub fn Change.apply(self, edit desk: Desk, edit history: History) {
   // Work on one day never costs her the work on another.
   claim every day: Day {
     desk.sounding_of(day) == old desk.sounding_of(day) or match self {
-      :adjust(_) | :restore => day == old desk.day
+      :adjust(_) | :set_high(_) | :restore => day == old desk.day
       :open_own(_) => day is none
       :open(_) => false
       :undo | :redo => true
@@ -27,7 +34,9 @@ pub fn Change.apply(self, edit desk: Desk, edit history: History) {
   }
 
   claim match self {
-    :adjust(adjusted) => desk.day == old desk.day and desk.sounding.adjusted == adjusted
+    :adjust(adjusted) => desk.day == old desk.day and desk.sounding.afternoon().readings == adjusted
+    :set_high(_) =>
+      desk.day == old desk.day and desk.sounding.adjusted == old desk.sounding.adjusted
     :restore => desk.day == old desk.day and desk.sounding.adjusted == old desk.sounding.morning
     :open(day) => if old desk.sounding_of(day) is some(left) {
       desk.day == day and desk.sounding == left
@@ -45,6 +54,7 @@ pub fn Change.apply(self, edit desk: Desk, edit history: History) {
 
   match self {
     :adjust(adjusted) => history.change(edit desk, it => it.adjust(adjusted))
+    :set_high(high) => history.change(edit desk, it => it.set_high(high))
     :restore => history.change(edit desk, it => it.restore())
     :open(day) => history.change(edit desk, it => it.open(day))
     :open_own(readings) => history.change(edit desk, it => it.open_own(readings))

@@ -1,10 +1,21 @@
 import json
 import ./helpers { profile_of }
+import ./mixing { mix, warmest_high }
 import ./samples { Sample }
 
 // With only three profiles, a step often repeats an earlier one, and changes nothing.
 type Shape = low | tall | kinked
-type Step = adjust(Shape) | restore | open(Day) | open_own(Shape) | undo | redo
+type High = freezing | mild | scorching
+
+type Step =
+  | adjust(Shape)
+  | press
+  | set_high(High)
+  | restore
+  | open(Day)
+  | open_own(Shape)
+  | undo
+  | redo
 
 fn Shape.readings(self) -> Profile {
   match self {
@@ -14,9 +25,20 @@ fn Shape.readings(self) -> Profile {
   }
 }
 
-fn Step.change(self) -> Change {
+fn High.degrees(self) -> Degrees {
+  match self {
+    :freezing => -5.0
+    :mild => 30.0
+    :scorching => 70.0
+  }
+}
+
+// A press leaves the readings that are shown as they are.
+fn Step.change(self, desk: Desk) -> Change {
   match self {
     :adjust(shape) => :adjust(shape.readings())
+    :press => :adjust(desk.sounding.afternoon().readings)
+    :set_high(high) => :set_high(high.degrees())
     :restore => :restore
     :open(day) => :open(day)
     :open_own(shape) => :open_own(shape.readings())
@@ -26,9 +48,22 @@ fn Step.change(self) -> Change {
 }
 
 // The model keeps no copy of a sample's morning, and only the adjustments that differ from it.
-data Plain { day: Day = Sample.loaded_gun, own: Shape? = none, adjusted: Map<Day, Shape> = Map() }
+// It only keeps a high that mixes something.
+data Plain {
+  day: Day = Sample.loaded_gun,
+  own: Shape? = none,
+  adjusted: Map<Day, Shape> = Map(),
+  highs: Map<Day, Degrees> = Map(),
+}
+
+fn Plain.morning(self, day: Day) -> Profile? { day?.readings() else @own?.readings() }
+
+fn Plain.unmixed(self, day: Day) -> Profile {
+  @adjusted.get(day)?.readings() else @morning(day) else panic("that day has readings")
+}
 
 fn Plain.after(take self, step: Step) -> Plain {
+  if step is :adjust(_) | :set_high(_) | :restore { _ = @highs.swap_remove(@day) }
   match step {
     :adjust(shape) if @day is not none or shape != @own => @adjusted[@day] = shape
     :adjust(_) | :restore => _ = @adjusted.swap_remove(@day)
@@ -37,8 +72,14 @@ fn Plain.after(take self, step: Step) -> Plain {
       @day = none
       @own = shape
       _ = @adjusted.swap_remove(none)
+      _ = @highs.swap_remove(none)
     }
-    :undo | :redo => {}
+    :set_high(high) => {
+      unmixed = @unmixed(@day)
+      stopped = min(high.degrees(), warmest_high(unmixed))
+      if stopped > unmixed.surface().temperature { @highs[@day] = stopped }
+    }
+    :press | :undo | :redo => {}
   }
 
   self
@@ -47,11 +88,14 @@ fn Plain.after(take self, step: Step) -> Plain {
 fn expect_same(desk: Desk, plain: Plain) {
   expect desk.day == plain.day and desk.has_own() == (plain.own is not none)
   for day in Sample.all.map(sample => some(sample)) + [none] {
-    morning = day?.readings() else plain.own?.readings() else continue
+    morning = plain.morning(day) else continue
     var opened = copy desk
     opened.open(day)
     expect opened.sounding.morning == morning
-    expect opened.sounding.adjusted == (plain.adjusted.get(day)?.readings() else morning)
+    unmixed = plain.unmixed(day)
+    expect opened.sounding.adjusted == unmixed
+    expect opened.sounding.afternoon().readings
+      == (plain.highs.get(day).map(high => mix(unmixed, high).readings) else unmixed)
   }
 }
 
@@ -59,7 +103,7 @@ fn follow(steps: [Step]) {
   var desk = Desk(), history = History.new()
   var versions: List<Plain> = [Plain {}], at = 0
   for step in steps {
-    step.change().apply(edit desk, edit history)
+    step.change(desk).apply(edit desk, edit history)
     next = versions[at].after(step)
     if next != versions[at] {
       versions.truncate(at + 1)

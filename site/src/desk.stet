@@ -1,6 +1,6 @@
 // The sounding that's open, and the others that the forecaster has worked on.
 import json { Json }
-import ./profile { Profile }
+import ./profile { Degrees, Profile }
 import ./samples { Sample }
 import ./sounding { Sounding }
 
@@ -50,10 +50,16 @@ pub fn Desk.has_own(self) -> Bool {
 }
 
 pub fn Desk.adjust(edit self, adjusted: Profile) {
-  claim @day == old @day and @sounding.adjusted == adjusted
+  claim @day == old @day and @sounding.afternoon().readings == adjusted
   claim identical(@set_aside, old @set_aside)
 
-  @sounding.adjusted = adjusted
+  @sounding.adjust(adjusted)
+}
+
+pub fn Desk.set_high(edit self, high: Degrees) {
+  claim @day == old @day and identical(@set_aside, old @set_aside)
+
+  @sounding.set_high(high)
 }
 
 pub fn Desk.restore(edit self) {
