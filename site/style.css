@@ -65,7 +65,7 @@ main > .alert { grid-column: 1 / -1; margin: 0 }
 .stage {
   display: grid;
   grid-template-columns: minmax(0, 1fr) 29%;
-  height: clamp(26rem, 100dvh - 12.25rem, 56rem);
+  height: clamp(26rem, 100dvh - 15.25rem, 56rem);
 }
 
 .readings { border: 0; border-radius: 0 }

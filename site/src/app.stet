@@ -2,6 +2,7 @@ import widgets/toasts
 import widgets/tooltips
 import ./chart { Chart, Legend }
 import ./guide { Guide }
+import ./high { AfternoonHigh }
 import ./keys
 import ./readings_table { ReadingsTable }
 import ./readings_text { parse_readings }
@@ -39,6 +40,7 @@ view Page() {
         <ToolPicker/>
       </div>
       <div class="stage"><Chart/><Sky frame={chart.frame}/></div>
+      <AfternoonHigh/>
       <Legend/>
     </section>
     <div class="sidebar"><Report/><SurfaceAir frame={chart.frame}/></div>

@@ -2,6 +2,7 @@
 import extra/undo
 import ./desk { Day, Desk }
 import ./profile { Degrees, Profile }
+import ./sounding { Sounding }
 
 pub type History = undo.History<Desk>
 
@@ -61,6 +62,13 @@ pub fn Change.apply(self, edit desk: Desk, edit history: History) {
     :undo => history.undo(edit desk)
     :redo => history.redo(edit desk)
   }
+}
+
+// The open day as it would be after this change.
+pub fn Change.preview(self, take desk: Desk) -> Sounding {
+  var history = History.new()
+  @apply(edit desk, edit history)
+  desk.sounding
 }
 
 fn undone(take desk: Desk, take history: History) -> Desk {

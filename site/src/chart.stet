@@ -7,7 +7,7 @@ import ./state
 // The chart is drawn in the screen's own pixels, so that its text is one size on any device.
 var extent = Extent { width: 640.0, height: 600.0 }
 
-pub live frame = Frame.around(state.sounding.morning, state.sounding.adjusted, @extent)
+pub live frame = Frame.around(state.sounding.morning, state.framed_readings, @extent)
 
 fn point_of(pointer: PointerEvent) -> Point { Point { x: pointer.x, y: pointer.y } }
 

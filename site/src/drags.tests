@@ -9,6 +9,7 @@ table Dragged | tool: Str          | control: Str             | dx: F64 | dy: F6
   grip        | "Move dots"        | "Height of level 5"      | 0.0     | -30.0
   stroke      | "Draw temperature" | "Temperature at 3,000 m" | 40.0    | -60.0
   warmth      | "Move dots"        | "Surface temperature"    | 40.0    | 0.0
+  high        | "Move dots"        | "Afternoon high"         | 40.0    | 0.0
   moisture    | "Move dots"        | "Surface dew point"      | -40.0   | 0.0
 }
 
@@ -50,7 +51,7 @@ fn expect_ending(tab: BrowserTab, dragged: Dragged, ending: Ending) {
     :lifted => tab.finger_up()
     :interrupted => tab.cancel_touch()
     :brushed_by_palm => {
-      tab.finger_down(css("#chart"), 50.0, 590.0)
+      tab.finger_down(css("#chart"), 50.0, tab.bounding_box(css("#chart")).height - 14.0)
       tab.cancel_touch()
       tab.pointer_up()
     }
@@ -65,8 +66,8 @@ fn expect_ending(tab: BrowserTab, dragged: Dragged, ending: Ending) {
   expect tab.is_enabled("Restore morning") == ending.is_kept
   if ending.is_kept { tab.click("Undo") }
 
-  // The control still works afterward.
-  tab.press_in(dragged.control, "left")
+  // The control still works afterward. The high starts at the left end of its range.
+  tab.press_in(dragged.control, if dragged == :high { "right" } else { "left" })
   expect tab.is_enabled("Restore morning")
   tab.click("Undo")
 }

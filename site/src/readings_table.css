@@ -1,4 +1,3 @@
-input { width: 4.75rem; min-height: 1.75rem; padding-block: 0; text-align: right; font-variant-numeric: tabular-nums }
 small { margin-left: 0.5rem; color: var(--muted-foreground) }
 
 .bubble {
@@ -12,7 +11,3 @@ small { margin-left: 0.5rem; color: var(--muted-foreground) }
 
 .warm { background: color-mix(in srgb, var(--warm) 40%, transparent) }
 .cold { background: color-mix(in srgb, var(--cold) 28%, transparent) }
-
-@media (width < 40rem) {
-  input { width: 3.9rem; padding-inline: 0.3rem }
-}

@@ -1,6 +1,6 @@
 // Reads the page as a person would. The chart is read against its own grid lines, and not by the
 // code that draws it.
-import test_tabs { BrowserTab, css }
+import test_tabs { BrowserTab, becomes_true, css }
 import ./frame { Point }
 
 pub fn number(tab: BrowserTab, selector: Str, name: Str) -> F64 {
@@ -68,3 +68,17 @@ pub fn import_readings(tab: BrowserTab, text: Str) {
   tab.type(css("#readings-text"), text)
   tab.click("Use these")
 }
+
+pub fn download(tab: BrowserTab) -> Text {
+  earlier = tab.downloads().size
+  tab.click("Download")
+  expect becomes_true(5s, () => tab.downloads().size > earlier)
+  tab.downloads()[earlier].text()
+}
+
+pub fn enter_high(tab: BrowserTab, text: Str) {
+  tab.type("Afternoon high in °C", text)
+  tab.press("enter")
+}
+
+pub fn mixed_depth(tab: BrowserTab) -> Text { tab.texts(css("#mixed-depth"))[0] }

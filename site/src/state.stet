@@ -7,7 +7,7 @@ import ./forecast { Forecast }
 import ./frame { Frame, Point }
 import ./gesture { Gesture, Tool }
 import ./handle { Handle }
-import ./profile { Curve, Profile, Temperature, nearest_temperature, to_float }
+import ./profile { Curve, Degrees, Profile, Temperature, nearest_temperature, to_float }
 
 data Drag { pointer_id: Int, gesture: Gesture }
 
@@ -25,15 +25,25 @@ pub var outside_changes = 0
 // A drag on the chart or of a slider is previewed as it goes, and only reaches the desk when it
 // ends. So one that's interrupted changes nothing.
 var drag: Drag? = none
-var slider_draft: Profile? = none
+var slider_draft: Change? = none
 var slider_hold = SliderHold.free
 
 pub live desk = @saved.value
 pub live is_saved_work_unreadable = @saved.is_unreadable
 pub live sounding = @desk.sounding
-pub live profile = @drag?.gesture.draft else @slider_draft else @sounding.adjusted
+live kept_readings = @sounding.afternoon().readings
+live draft: Change? = if @drag is some(drag) { :adjust(drag.gesture.draft) } else { @slider_draft }
+
+// The open day as it would be if she let go now.
+pub live preview = if @draft is some(draft) { draft.preview(@desk) } else { @sounding }
+pub live afternoon = @preview.afternoon()
+pub live profile = @afternoon.readings
 pub live forecast = Forecast(@profile)
 pub live held: Handle? = @drag?.gesture.handle()
+
+// The chart makes room for a high as it slides. It holds still for any other drag, which is
+// measured against it.
+pub live framed_readings = if @draft is some(:set_high(_)) { @profile } else { @kept_readings }
 
 // Undo would otherwise erase the other tab's work.
 fn follow_other_tab() {
@@ -67,10 +77,12 @@ pub fn step_back() { make(:undo) }
 pub fn step_forward() { make(:redo) }
 
 pub fn adjust(make_change: fn(edit Profile)) {
-  var adjusted = @sounding.adjusted
+  var adjusted = @kept_readings
   make_change(edit adjusted)
   make(:adjust(adjusted))
 }
+
+pub fn set_high(high: Degrees) { make(:set_high(high)) }
 
 pub fn open(day: Day) { make(:open(day)) }
 
@@ -95,8 +107,8 @@ pub fn choose_tool(chosen: Tool) { @tool = chosen }
 pub fn begin_drag(pointer_id: Int, press: Point, frame: Frame) {
   // A second finger leaves the first one's drag alone.
   if @drag is some(drag) and drag.pointer_id != pointer_id { return }
-  @drag = Gesture.begin(@tool, press, @sounding.adjusted, frame)
-    .map(gesture => Drag { pointer_id, gesture })
+  @drag =
+    Gesture.begin(@tool, press, @kept_readings, frame).map(gesture => Drag { pointer_id, gesture })
 }
 
 pub fn continue_drag(pointer_id: Int, pointer: Point) {
@@ -122,14 +134,17 @@ pub fn cancel_slide() {
 
 pub fn slide_surface(curve: Curve, value: Temperature) {
   if @slider_hold == :abandoned { return }
-  var draft = @sounding.adjusted
-  draft.set(0, curve, value)
-  @slider_draft = draft
+  var adjusted = @kept_readings
+  adjusted.set(0, curve, value)
+  @slider_draft = :adjust(adjusted)
+}
+
+pub fn slide_high(high: Temperature) {
+  if @slider_hold != :abandoned { @slider_draft = :set_high(high) }
 }
 
 pub fn keep_preview() {
-  draft = @profile
-  adjust(it => it = draft)
+  if @draft is some(change) { make(change) }
 }
 
 pub fn drop_preview() {

@@ -1,5 +1,5 @@
-import test_tabs { BrowserTab, becomes_true, css, open_tab }
-import ./screen { drag, hold_and_move, import_readings, point_at, reading }
+import test_tabs { BrowserTab, css, open_tab }
+import ./screen { download, drag, hold_and_move, import_readings, point_at, reading }
 
 with test_tabs
 
@@ -73,13 +73,6 @@ test "a saved desk isn't loaded if a sample's morning was altered, whether or no
   tab.reload()
   tab.type("Sounding", "Loaded gun")
   expect reading(tab, "Temperature at 0 m") == "26.5 °C"
-}
-
-fn download(tab: BrowserTab) -> Text {
-  earlier = tab.downloads().size
-  tab.click("Download")
-  expect becomes_true(5s, () => tab.downloads().size > earlier)
-  tab.downloads()[earlier].text()
 }
 
 type Way = drag | stroke | arrow_key | slider | entry | add | remove

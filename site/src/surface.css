@@ -1,7 +1,6 @@
 section { display: grid; gap: 0.8rem; padding: 0.9rem 1rem }
 label span { display: flex; justify-content: space-between }
 strong { color: var(--curve); font-variant-numeric: tabular-nums }
-input { width: 100% }
 
 p {
   margin: 0;

@@ -1,8 +1,9 @@
 // Controls for the air that a bubble is made of.
 import icons { Icon }
 import ./bubble
+import ./field { Slider }
 import ./frame { Frame }
-import ./profile { Curve, nearest_temperature, to_float }
+import ./profile { Curve }
 import ./state
 import ./wording
 
@@ -29,18 +30,12 @@ view SurfaceSlider(curve: Curve, frame: Frame) {
 
   <label class="curve-{curve.name}">
     <span>{name}<strong>"{degrees} °C"</strong></span>
-    <input
-      type="range"
-      aria-label={name}
+    <Slider
+      label={name}
       min={frame.cold_edge.floor()}
       max={frame.warm_edge.ceil()}
-      step="0.1"
-      value={to_float(degrees)}
-      on.pointerdown={if event.button == 0 { state.hold_slider() }}
-      on.pointerup={state.release_slider()}
-      on.pointercancel={state.cancel_slide()}
-      on.input={state.slide_surface(curve, nearest_temperature(value))}
-      on.change={state.keep_preview()}
+      degrees={degrees}
+      on.slide={state.slide_surface(curve, value)}
     />
   </label>
 }

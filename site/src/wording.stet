@@ -16,6 +16,11 @@ pub table Figure | label: Str {
 // A height that was worked out is only good to about ten meters.
 pub fn meters(height: Height) -> Text { "{((height + 5) / 10 * 10).with_commas()} m" }
 
+// The mixed layer's top is exact.
+pub fn mixed_depth(top: Height) -> Text {
+  if top == 0 { "Not mixed" } else { "Mixed up to {top.with_commas()} m" }
+}
+
 fn joules(energy: F64) -> Text { "{energy.round().to_int_clamped().with_commas()} J/kg" }
 
 pub fn verdict(forecast: Forecast) -> Verdict {

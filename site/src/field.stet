@@ -1,0 +1,40 @@
+// The two ways to give a number: by typing it, and by sliding to it.
+import ./keys
+import ./profile { Temperature, nearest_temperature, to_float }
+import ./state
+
+// A field keeps the undo keys only while it has typing to take back. Any further, and the browser's
+// undo would change the text but not the readings.
+pub view Field(reading: Str, ...input) {
+  // The reading as she spelled it, such as "3" for 3.0.
+  var entered: Text? = none
+
+  fn press(key: KeyEvent, text: Str) {
+    if @entered is none { @entered = text }
+    if text == reading or @entered == text { keys.press(KeyEvent { ..key, in_text_field: false }) }
+  }
+
+  <input
+    ...
+    on.focus={@entered = value}
+    on.change={@entered = none}
+    on.keydown={press(event, value)}
+  />
+}
+
+// `on.slide` should start a preview, which is kept when the slider is let go.
+pub view Slider(label: Str, min: F64, max: F64, degrees: Temperature, on.slide: Temperature) {
+  <input
+    type="range"
+    aria-label={label}
+    min={min}
+    max={max}
+    step="0.1"
+    value={to_float(degrees)}
+    on.pointerdown={if event.button == 0 { state.hold_slider() }}
+    on.pointerup={state.release_slider()}
+    on.pointercancel={state.cancel_slide()}
+    on.input={on.slide(nearest_temperature(value))}
+    on.change={state.keep_preview()}
+  />
+}

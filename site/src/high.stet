@@ -1,0 +1,52 @@
+// The control for the afternoon high. It's under the chart, so that both are in sight on a phone.
+import widgets/toasts
+import ./field { Field, Slider }
+import ./mixing { warmest_high }
+import ./profile { Degrees, hottest, to_float }
+import ./state
+import ./wording
+
+live coolest = state.preview.adjusted.surface().temperature
+live warmest = warmest_high(state.preview.adjusted)
+
+fn enter(high: Degrees) {
+  if high < @coolest {
+    toasts.show("The high can't be below the unmixed ground temperature.")
+  } else if high > @warmest {
+    toasts.show(
+      if @warmest == hottest {
+        "The high can't be above {hottest} °C."
+      } else {
+        "A warmer high would mix the air above the highest reading."
+      }
+    )
+  }
+
+  state.set_high(high)
+}
+
+pub view AfternoonHigh() {
+  high: Degrees = state.preview.high()
+
+  <div class="high">
+    <label>
+      <span>"Afternoon high"</span>
+      <Field
+        key={state.outside_changes}
+        reading="{high}"
+        aria-label="Afternoon high in °C"
+        value={high}
+        on.change={enter(value)}
+      />
+      "°C"
+    </label>
+    <Slider
+      label="Afternoon high"
+      min={to_float(@coolest)}
+      max={to_float(@warmest)}
+      degrees={state.preview.high()}
+      on.slide={state.slide_high(value)}
+    />
+    <p id="mixed-depth" role="status">{wording.mixed_depth(state.afternoon.top)}</p>
+  </div>
+}
