@@ -1,5 +1,7 @@
 import test_tabs { BrowserTab, css, open_tab }
-import ./screen { download, drag, hold_and_move, import_readings, point_at, reading }
+import ./screen {
+  download, drag, enter_high, hold_and_move, import_readings, mixed_depth, point_at, reading,
+}
 
 with test_tabs
 
@@ -175,6 +177,8 @@ test "no control saves over work that its tab hasn't seen" {
     expect_to_catch_up(tab, newer, () => tab.click(button))
   }
 
+  expect_to_catch_up(tab, newer, () => tab.type("Afternoon high", "34"))
+  expect_to_catch_up(tab, newer, () => enter_high(tab, "34"))
   expect_to_catch_up(tab, newer, () => tab.type("Sounding", "Winter fog"))
   expect_to_catch_up(tab, newer, () => import_readings(tab, "0,9,5\n9,9,5"))
 }
@@ -227,4 +231,98 @@ test "a tab that slept through a save that it can't read warns her too" {
   tab.press_in("Temperature at 0 m", "right")
   expect tab.stored(:local, "desk") == "from a newer version"
   expect tab.has_text(css("main"), "Your saved work couldn't be read")
+}
+
+test "a day keeps its high and its unmixed readings through undo, a change of day and a reload" {
+  tab = open_tab("/")
+  morning = download(tab)
+  enter_high(tab, "30")
+  at_30 = download(tab)
+  enter_high(tab, "34")
+  at_34 = download(tab)
+
+  tab.type("Level 6 temperature", "8.0")
+  tab.press("enter")
+  expect download(tab) == at_34.replace("3360,8.9", "3360,8.0") and mixed_depth(tab) == "Not mixed"
+  enter_high(tab, "30")
+  expect tab.value("Afternoon high in °C") == "34.0"
+  tab.click("Undo")
+  expect mixed_depth(tab) == "Mixed up to 1,627 m" and download(tab) == at_34
+
+  tab.type("Sounding", "Winter fog")
+  expect mixed_depth(tab) == "Not mixed" and tab.value("Afternoon high in °C") == "-2.0"
+  tab.reload()
+  tab.type("Sounding", "Loaded gun")
+  expect download(tab) == at_34 and tab.value("Afternoon high") == "34"
+  enter_high(tab, "30")
+  expect download(tab) == at_30
+
+  tab.click("Restore morning")
+  expect download(tab) == morning and mixed_depth(tab) == "Not mixed"
+  tab.click("Undo")
+  expect tab.value("Afternoon high in °C") == "30.0" and download(tab) == at_30
+}
+
+test "every kind of adjustment makes a mixed afternoon her unmixed readings, until it's undone" {
+  set_time_limit(120s)
+  tab = open_tab("/")
+  enter_high(tab, "34")
+  mixed = download(tab)
+  for way in Way.all {
+    adjust_by(tab, way, 8.9)
+    expect mixed_depth(tab) == "Not mixed" and download(tab).contains("1987,18.1,14.6")
+    expect tab.attribute("Afternoon high", "min") == tab.value("Surface temperature")
+    tab.click("Undo")
+    expect mixed_depth(tab) == "Mixed up to 1,627 m" and download(tab) == mixed
+  }
+}
+
+test "a press that changes nothing leaves the mixing alone" {
+  tab = open_tab("/")
+  enter_high(tab, "28")
+  drag(tab, 3000, 8.9, 8.9)
+  tab.press_in("Dew point at 1,200 m", "right")
+  tab.type("Level 2 dew point", "40")
+  tab.press("enter")
+
+  // So does a drag that comes back to where it began.
+  hold_and_move(tab, 3000, 8.9, 14.0)
+  expect mixed_depth(tab) == "Not mixed"
+  point_at(tab, 8.9, 3000)
+  tab.pointer_up()
+  expect mixed_depth(tab) == "Mixed up to 1,216 m"
+  tab.click("Undo")
+  expect mixed_depth(tab) == "Not mixed" and tab.is_disabled("Undo")
+}
+
+test "another tab's change drops a high that's half typed or being slid" {
+  (tab, other) = (open_tab("/"), open_tab("/"))
+  tab.type("Afternoon high in °C", "40")
+  other.type("Surface dew point", "15")
+  tab.press("tab")
+  expect mixed_depth(tab) == "Not mixed" and mixed_depth(other) == "Not mixed"
+
+  tab.point_at("Afternoon high", 300.0, 5.0)
+  tab.pointer_down()
+  enter_high(other, "30")
+  tab.point_at("Afternoon high", 320.0, 5.0)
+  tab.pointer_up()
+  expect [mixed_depth(tab), mixed_depth(other)] == ["Mixed up to 1,347 m", "Mixed up to 1,347 m"]
+}
+
+// Her own readings with a warmer ground, as the page saved them before it had a high.
+const saved_without_high = `{"day":null,"sounding":{"morning":{"elevation":100,"levels":[`
+  + `{"height":0,"temperature":21.3,"dew_point":14.7},`
+  + `{"height":1000,"temperature":13.9,"dew_point":8.1}]},"adjusted":{"elevation":100,"levels":[`
+  + `{"height":0,"temperature":31.0,"dew_point":14.7},`
+  + `{"height":1000,"temperature":13.9,"dew_point":8.1}]}},"set_aside":[]}`
+
+test "work that was saved before there was a high opens as it was left" {
+  tab = open_tab("/")
+  tab.store(:local, "desk", saved_without_high, is_heard: false)
+  tab.reload()
+  expect download(tab).lines()[1..] == ["100,31.0,14.7", "1100,13.9,8.1"]
+  expect mixed_depth(tab) == "Not mixed" and tab.value("Afternoon high in °C") == "31.0"
+  tab.click("Restore morning")
+  expect reading(tab, "Temperature at 0 m") == "21.3 °C"
 }
