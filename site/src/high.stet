@@ -6,8 +6,8 @@ import ./profile { Degrees, hottest, to_float }
 import ./state
 import ./wording
 
-live coolest = state.preview.adjusted.surface().temperature
-live warmest = warmest_high(state.preview.adjusted)
+live coolest = state.unmixed.surface().temperature
+live warmest = warmest_high(state.unmixed)
 
 fn enter(high: Degrees) {
   if high < @coolest {

@@ -21,6 +21,3 @@ dd { margin: 0 }
   line-height: 1.2;
   text-wrap: balance;
 }
-
-#figure-warmth { grid-column: 1 / -1 }
-#figure-warmth .note { min-height: 1lh }

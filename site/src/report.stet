@@ -18,6 +18,11 @@ pub view Report() {
           <dd class="note">{figure.note(state.forecast, state.profile.surface().temperature)}</dd>
         </div>
       }
+      <div id="figure-high">
+        <dt>"Afternoon high to break through"</dt>
+        <dd class="value">{wording.high_value(state.high_needed)}</dd>
+        <dd class="note">{wording.high_note(state.high_needed)}</dd>
+      </div>
     </dl>
   </section>
 }

@@ -1,7 +1,10 @@
 import test_tabs { BrowserTab, css, open_tab }
 import ./readings_text { write_readings }
 import ./samples { Sample }
-import ./screen { figure, grid_y, headline, import_readings, note, number, passes_through }
+import ./screen {
+  download, enter_high, figure, grid_y, headline, hold_and_move, import_readings, mixed_depth, note,
+  number, passes_through,
+}
 
 with test_tabs
 
@@ -12,7 +15,8 @@ test "a capped day reports a shallow cloud, and what it would take to break thro
     "It makes a cloud, then stalls",
     "The bubble saturates at 820 m, but warmer air stops it at 1,290 m.",
   ]
-  expect tab.texts(css("dd.value")) == ["820 m", "1,290 m", "2,545 J/kg", "105 J/kg", "33.6 °C"]
+  expect tab.texts(css("dd.value"))
+    == ["820 m", "1,290 m", "2,545 J/kg", "105 J/kg", "33.6 °C", "36.4 °C"]
   expect note(tab, "warmth") == "7.1° warmer than it is now"
   expect note(tab, "cloud_top") == "Past the lid, it would reach 12,240 m"
 }
@@ -21,7 +25,7 @@ test "a bubble that stalls has a base that it doesn't reach, and no top" {
   tab = open_tab("/")
   tab.type("Sounding", "High desert")
   expect headline(tab) == "It stalls in clear air"
-  expect tab.texts(css("dd.value")) == ["2,540 m", "No cloud", "0 J/kg", "–", "33.3 °C"]
+  expect tab.texts(css("dd.value")) == ["2,540 m", "No cloud", "0 J/kg", "–", "33.3 °C", "33.4 °C"]
   expect note(tab, "cloud_base") == "If the bubble could get that high"
 }
 
@@ -179,4 +183,51 @@ test "rising energy that the readings cut off is given as a least amount" {
     import_readings(tab, readings)
     expect figure(tab, "cloud_top") == "Unknown" and figure(tab, "rising_energy") == energy
   }
+}
+
+fn high_figure(tab: BrowserTab) -> Text { "{figure(tab, "high")}: {note(tab, "high")}" }
+
+test "the high to break through stays put as she tries highs, and a tenth less stalls" {
+  tab = open_tab("/")
+  expect tab.texts(css("#figure-high dt")) == ["Afternoon high to break through"]
+  for (high, verdict) in [
+    ("26.5", "It makes a cloud, then stalls"),
+    ("50", "It keeps climbing"),
+    ("36.3", "It makes a cloud, then stalls"),
+    ("36.4", "It keeps climbing"),
+  ] {
+    tab.type("Afternoon high", high)
+    expect headline(tab) == verdict and high_figure(tab) == "36.4 °C: With the lowest air mixed"
+  }
+
+  expect mixed_depth(tab) == "Mixed up to 2,165 m"
+}
+
+test "the high to break through may be needless, out of reach or unknown" {
+  tab = open_tab("/")
+  tab.type("Sounding", "Tropical coast")
+  enter_high(tab, "33")
+  expect high_figure(tab) == "29.5 °C: No warming needed"
+  import_readings(tab, "0,-30,-35\n500,20,-30\n6000,10,-40")
+  expect high_figure(tab) == "Over 60.0 °C: With the lowest air mixed"
+  import_readings(tab, "0,30,-90\n100,-60,-90\n5000,-90,-90\n5100,-20,-90\n9000,-58.2,-90")
+  expect high_figure(tab) == "Unknown: With the lowest air mixed"
+}
+
+test "moisture aloft moves only the high to break through, until it's mixed down" {
+  tab = open_tab("/")
+  (before, morning) = (tab.texts(css("dd.value")), download(tab))
+  tab.type("Level 1 dew point", "10")
+  tab.press("enter")
+  expect tab.texts(css("dd.value")) == before[..5] + ["37.9 °C"]
+  enter_high(tab, "34")
+  expect tab.value("Level 0 dew point") == "14.2" and figure(tab, "cloud_base") == "2,480 m"
+  enter_high(tab, "26.5")
+  expect download(tab) == morning.replace("760,22.4,18.8", "760,22.4,10.0")
+}
+
+test "the high to break through follows a dot that's still held" {
+  tab = open_tab("/")
+  hold_and_move(tab, 0, 26.5, 35.0)
+  expect high_figure(tab) == "35.0 °C: No warming needed"
 }

@@ -1,6 +1,7 @@
 // What the page knows, and the only ways to change it.
 import storage
 import widgets/toasts
+import ./breakthrough
 import ./change { Change, History }
 import ./desk { Day, Desk }
 import ./forecast { Forecast }
@@ -39,6 +40,11 @@ pub live preview = if @draft is some(draft) { draft.preview(@desk) } else { @sou
 pub live afternoon = @preview.afternoon()
 pub live profile = @afternoon.readings
 pub live forecast = Forecast(@profile)
+
+// Trying a high leaves these readings as they are, so it doesn't repeat the search.
+pub live unmixed = @preview.adjusted
+pub live high_needed = breakthrough.high_needed(@unmixed)
+
 pub live held: Handle? = @drag?.gesture.handle()
 
 // The chart makes room for a high as it slides. It holds still for any other drag, which is

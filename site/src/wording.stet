@@ -1,4 +1,5 @@
 // Puts a forecast into words.
+import ./breakthrough { HighNeeded }
 import ./forecast { Forecast }
 import ./parcel { Parcel }
 import ./profile { Height, Temperature, hottest }
@@ -153,6 +154,18 @@ fn warmth_note(warmth_needed: Temperature?, surface: Temperature) -> Text {
   } else {
     "Reached: {surface - needed}° cooler than it is now"
   }
+}
+
+pub fn high_value(needed: HighNeeded) -> Text {
+  match needed {
+    :no_warming(high) | :mixed_to(high) => "{high} °C"
+    :over_hottest => "Over {hottest} °C"
+    :unknown => "Unknown"
+  }
+}
+
+pub fn high_note(needed: HighNeeded) -> Text {
+  if needed is :no_warming(_) { "No warming needed" } else { "With the lowest air mixed" }
 }
 
 pub fn describe_bubble(parcel: Parcel) -> Text {
