@@ -5,6 +5,7 @@
 :root {
   --font-heading: "Iowan Old Style", "Palatino Linotype", Georgia, "Liberation Serif", serif;
   --breakthrough: light-dark(#6d4bc4, #b49cff);
+  --mixed: light-dark(#8a7a5c, #d8c9a8);
   --warm: #f59e0b;
   --cold: light-dark(#3b82f6, #60a5fa);
 }
@@ -65,7 +66,7 @@ main > .alert { grid-column: 1 / -1; margin: 0 }
 .stage {
   display: grid;
   grid-template-columns: minmax(0, 1fr) 29%;
-  height: clamp(26rem, 100dvh - 15.25rem, 56rem);
+  height: clamp(26rem, 100dvh - 16.5rem, 56rem);
 }
 
 .readings { border: 0; border-radius: 0 }

@@ -22,4 +22,5 @@
 .area::before { height: 0.75rem; border-radius: 3px }
 .warm::before { background: var(--warm); opacity: 0.55 }
 .cold::before { background: var(--cold); opacity: 0.4 }
+.mixed::before { background: var(--mixed); opacity: 0.3 }
 .legend .pointer::before { width: 0.75rem; height: 0.7rem; background: var(--breakthrough); clip-path: polygon(50% 0, 100% 100%, 0 100%) }

@@ -47,6 +47,7 @@ pub view Legend() {
     <li class="line dashed">"The bubble"</li>
     <li class="area warm">"Bubble warmer"</li>
     <li class="area cold">"Colder"</li>
+    <li class="area mixed">"Mixed layer"</li>
     <li class="pointer">"Warmth to break through"</li>
   </ul>
 }

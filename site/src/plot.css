@@ -7,6 +7,7 @@ text { font-size: 11px; fill: var(--muted-foreground) }
 .grid { stroke: var(--border) }
 .freezing { stroke: var(--cold); stroke-opacity: 0.5 }
 
+.mixed-layer { fill: var(--mixed); fill-opacity: 0.16 }
 .shade-warm_in_cloud { fill: var(--warm); fill-opacity: 0.45 }
 .shade-warm_and_dry { fill: var(--warm); fill-opacity: 0.2 }
 .shade-cold { fill: var(--cold); fill-opacity: 0.3 }

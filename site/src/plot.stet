@@ -15,6 +15,7 @@ pub view Plot(frame: Frame) {
     aria-label="Temperature, dew point and the bubble's path, by height"
   >
     <clipPath id="plot-area"><rect x={left} y={top} width={width} height={height}/></clipPath>
+    <MixedLayer frame={frame}/>
     <HeightAxis frame={frame}/>
     <TemperatureAxis frame={frame}/>
     <g clip-path="url(#plot-area)">
@@ -24,6 +25,20 @@ pub view Plot(frame: Frame) {
     </g>
     <Markers frame={frame}/>
   </svg>
+}
+
+view MixedLayer(frame: Frame) {
+  y = frame.y(state.afternoon.top)
+
+  if state.afternoon.top > 0 {
+    <rect
+      class="mixed-layer"
+      x={left}
+      y={y}
+      width={frame.right() - left}
+      height={frame.bottom() - y}
+    />
+  }
 }
 
 view HeightAxis(frame: Frame) {

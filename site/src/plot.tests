@@ -27,3 +27,14 @@ test "the labels are at their grid lines" {
   expect tab.attribute(css("text", text: "20°"), "x")?.to_float()
     == number(tab, "[data-degrees='20']", "x1")
 }
+
+test "the mixed layer is marked from the ground to its top, and only while there is one" {
+  tab = open_tab("/")
+  tab.type("Sounding", "High desert")
+  expect tab.count(css(".mixed-layer")) == 0
+  tab.type("Afternoon high", "33.4")
+  (y, height) = (number(tab, ".mixed-layer", "y"), number(tab, ".mixed-layer", "height"))
+  expect y == grid_y(tab, 3000) and (y + height).is_near(grid_y(tab, 0), 0.01)
+  tab.press_in("Temperature at 4,000 m", "right")
+  expect tab.count(css(".mixed-layer")) == 0
+}
