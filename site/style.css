@@ -90,3 +90,9 @@ main > .alert { grid-column: 1 / -1; margin: 0 }
   .readings th, .readings th * { white-space: normal }
   .readings :is(th, td):nth-child(4) { display: none }
 }
+
+/* The tools' names wrap, where they would be cut off. */
+@media (width < 24rem) {
+  .caption .segmented { width: 100% }
+  .caption .segmented button { flex: 1 1 0; height: auto; padding-block: 0.2rem; line-height: 1.2; white-space: normal }
+}

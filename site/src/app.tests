@@ -1,13 +1,42 @@
-import test_tabs { css, open_tab }
-import ./screen { figure, headline, import_readings }
+import test_tabs { BrowserTab, css, open_tab }
+import ./screen { enter_high, figure, headline, import_readings, mixed_depth }
 
 with test_tabs
 
 test "the page fits a phone" {
   tab = open_tab("/")
-  tab.resize(390, 800)
-  expect not tab.overflows_horizontally(css("html"))
-  expect not tab.overflows_horizontally(css(".readings"))
+  tab.resize(each(320, 390), 800)
+  enter_high(tab, "60")
+  for part in ["html", ".readings", ".afternoon", "dl", ".segmented"] {
+    expect not tab.overflows_horizontally(css(part))
+  }
+
+  // A panel clips what doesn't fit, and so the page wouldn't overflow.
+  panel = tab.bounding_box(css("[aria-label=Chart]"))
+  for control in ["Move dots", "Draw temperature", "Draw dew point", "Afternoon high"] {
+    box = tab.bounding_box(control)
+    expect panel.x < box.x and box.x + box.width < panel.x + panel.width
+    expect not tab.overflows_horizontally(control)
+  }
+}
+
+fn sizes_of_high(tab: BrowserTab) -> List<(F64, F64)> {
+  [".afternoon", ".afternoon [type=range]", "#figure-high"].map(part => {
+    box = tab.bounding_box(css(part))
+    (box.width, box.height)
+  })
+}
+
+test "the high's slider and the figures hold still as their words change" {
+  tab = open_tab("/")
+  tab.resize(each(320, 700, 1280), 800)
+  import_readings(tab, "0,-30,-35\n500,20,-30\n6000,10,-40\n9000,-70,-80")
+  expect figure(tab, "high") == "Over 60.0 °C"
+  before = sizes_of_high(tab)
+  for lid in ["500 m", "6,000 m"] { tab.click("Remove the level at {lid}") }
+  tab.type("Afternoon high", "18")
+  expect not figure(tab, "high").starts_with("Over") and mixed_depth(tab).starts_with("Mixed")
+  expect sizes_of_high(tab) == before
 }
 
 test "rising energy that's cut off fits any screen, and doesn't move the sliders" {

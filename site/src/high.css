@@ -1,5 +1,5 @@
 /* The words have a fixed width, so that the slider doesn't move as they change. */
-.high {
+.afternoon {
   display: grid;
   grid-template-columns: auto minmax(0, 1fr) 9.5rem;
   align-items: center;
@@ -13,5 +13,5 @@ span { margin-right: auto; font-weight: 600 }
 p { margin: 0; font-size: 0.87rem; font-variant-numeric: tabular-nums }
 
 @media (width < 40rem) {
-  .high { grid-template-columns: minmax(0, 1fr) }
+  .afternoon { grid-template-columns: minmax(0, 1fr) }
 }

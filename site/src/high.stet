@@ -28,7 +28,7 @@ fn enter(high: Degrees) {
 pub view AfternoonHigh() {
   high: Degrees = state.preview.high()
 
-  <div class="high">
+  <div class="afternoon">
     <label>
       <span>"Afternoon high"</span>
       <Field

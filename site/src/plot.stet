@@ -15,9 +15,9 @@ pub view Plot(frame: Frame) {
     aria-label="Temperature, dew point and the bubble's path, by height"
   >
     <clipPath id="plot-area"><rect x={left} y={top} width={width} height={height}/></clipPath>
-    <MixedLayer frame={frame}/>
     <HeightAxis frame={frame}/>
     <TemperatureAxis frame={frame}/>
+    <MixedLayer frame={frame}/>
     <g clip-path="url(#plot-area)">
       for i, layer in state.forecast.layers key i { <Shading frame={frame} layer={layer}/> }
       <Curves frame={frame}/>

@@ -21,3 +21,9 @@ dd { margin: 0 }
   line-height: 1.2;
   text-wrap: balance;
 }
+
+/* Half of a small phone is too narrow for "Over 60.0 °C". */
+@media (width < 24rem) {
+  #figure-warmth, #figure-high { grid-column: 1 / -1 }
+  :is(#figure-warmth, #figure-high) .note { min-height: 1lh }
+}
