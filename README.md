@@ -1,9 +1,10 @@
 # Weather Balloon Profile
 
-Adjust a morning's balloon readings, and see whether a bubble of surface air stalls, makes a cloud or keeps climbing. The chart shades where the bubble is warmer or colder than its surroundings, and the sky beside it shows the cloud. The page reports the cloud's base and top, the rising energy (CAPE), the lid's strength (CIN) and the surface warmth needed to break through.
+Adjust a morning's balloon readings, and see whether a bubble of surface air stalls, makes a cloud or keeps climbing. The chart shades where the bubble is warmer or colder than its surroundings, and the sky beside it shows the cloud. The page reports the cloud's base and top, the rising energy (CAPE), the lid's strength (CIN) and the surface warmth and the afternoon high that are needed to break through.
 
 - **Drag a dot** to change a temperature or a dew point, or a grip to move a level. The arrow keys work too, with Shift for larger steps. Escape abandons a drag, and Ctrl+Z undoes.
 - **Draw** a curve with one stroke up the chart, or type exact values in the table, where levels can also be added and removed.
+- **Set the afternoon high,** by its slider or its field, to mix the lowest air as sunshine would.
 - **Release a bubble** to watch it rise, and **Restore morning** to start again.
 - **Choose** one of six invented days, or import your own heights, temperatures and dew points. Your work is kept in the browser.
 

@@ -23,8 +23,21 @@ pub view Guide() {
     </p>
     <p>
       <strong>"It never mixes with the air around it. "</strong>
-      "So the only dew point that changes its path is the one at the ground. Real clouds take in "
-      "dry air, and are weaker and shorter than these."
+      "So the only dew point that changes its path is the one at the ground, and moisture aloft "
+      "only matters when an afternoon mixes it down. Real clouds take in dry air, and are weaker "
+      "and shorter than these."
+    </p>
+    <p>
+      <strong>"The afternoon high stirs the lowest air. "</strong>
+      "That layer cools by 9.8° a kilometer from the high, up to where it meets the unmixed "
+      "temperatures, and its moisture is spread evenly. Each high starts from the unmixed readings "
+      "again. If you adjust a mixed afternoon in any other way, it becomes your unmixed readings."
+    </p>
+    <p>
+      <strong>"The two warmths differ. "</strong>
+      "The surface warmth heats only the ground, so the bubble keeps all its moisture. The "
+      "afternoon high also mixes in the air above, which is usually drier. That raises the cloud "
+      "base, so it usually takes more warmth to break through."
     </p>
   </section>
 }
