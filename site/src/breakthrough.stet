@@ -86,6 +86,31 @@ pub type HighNeeded =
 // The coolest afternoon high at which the bubble breaks through. These answers aren't in order
 // either, so it tries each tenth of a degree.
 pub fn high_needed(unmixed: Profile) -> HighNeeded {
+  spec ground = unmixed.levels[0].temperature
+
+  // The bubble breaks through at the high that's given.
+  claim if result is :no_warming(high) | :mixed_to(high) {
+    ground <= high <= warmest_high(unmixed) and is_through_at_high(unmixed, high)
+  }
+
+  // It does at no cooler high in the range, or at none at all if no high is given.
+  claim every cooler: Temperature {
+    if ground <= cooler <= warmest_high(unmixed)
+        and (result is :over_hottest | :unknown
+          or result is :no_warming(high) | :mixed_to(high) and cooler < high) {
+      not is_through_at_high(unmixed, cooler)
+    }
+  }
+
+  claim (result is :no_warming(_)) == fate_of(unmixed).breaks_through()
+  claim if result is :no_warming(high) { high == ground }
+  claim if result is :over_hottest | :unknown {
+    (result is :over_hottest) == (warmest_high(unmixed) == 60.0)
+  }
+
+  claim never panics
+  claim terminates
+
   if fate_of(unmixed).breaks_through() { return :no_warming(unmixed.surface().temperature) }
   warmest = warmest_high(unmixed)
   var high = unmixed.surface().temperature
@@ -95,4 +120,8 @@ pub fn high_needed(unmixed: Profile) -> HighNeeded {
   }
 
   if warmest == hottest { :over_hottest } else { :unknown }
+}
+
+spec fn is_through_at_high(unmixed: Profile, high: Temperature) -> Bool {
+  fate_of(mix(unmixed, high).readings) is :towers(_, _) | :escapes(_, _)
 }

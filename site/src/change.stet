@@ -1,6 +1,7 @@
 // Every change that the page can make to the desk.
 import extra/undo
 import ./desk { Day, Desk }
+import ./mixing { warmest_high }
 import ./profile { Degrees, Profile }
 import ./sounding { Sounding }
 
@@ -46,6 +47,25 @@ pub fn Change.apply(self, edit desk: Desk, edit history: History) {
       desk.day is none and desk.sounding.morning == readings and desk.sounding.adjusted == readings
     :undo => identical(desk, undone(old desk, old history))
     :redo => identical(desk, redone(old desk, old history))
+  }
+
+  // A high is taken as far as its range allows.
+  claim if self is :set_high(high) {
+    unmixed = desk.sounding.adjusted
+    desk.sounding.high() == max(unmixed.levels[0].temperature, min(high, warmest_high(unmixed)))
+  }
+
+  // An adjustment gives her new unmixed readings, unless it changes none of those that are shown.
+  claim if self is :adjust(adjusted) {
+    if adjusted == old desk.sounding.afternoon().readings {
+      desk.sounding == old desk.sounding
+    } else {
+      desk.sounding.adjusted == adjusted and desk.sounding.afternoon_high is none
+    }
+  }
+
+  claim if self is :restore | :open_own(_) {
+    desk.sounding.afternoon().readings == desk.sounding.morning
   }
 
   // Undo brings back the whole desk from before a change, and redo the one from before an undo.

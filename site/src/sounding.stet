@@ -34,6 +34,9 @@ pub fn Sounding.is_adjusted(self) -> Bool { @adjusted != @morning or @afternoon_
 
 // A high that's outside the range stops at its end.
 pub fn Sounding.set_high(edit self, high: Degrees) {
+  claim identical(@adjusted, old @adjusted)
+  claim @high() == max(@adjusted.levels[0].temperature, min(high, warmest_high(@adjusted)))
+
   (coolest, warmest) = (@adjusted.surface().temperature, warmest_high(@adjusted))
   stopped = min(high, warmest)
   @afternoon_high = if stopped > coolest { stopped } else { none }
@@ -42,6 +45,14 @@ pub fn Sounding.set_high(edit self, high: Degrees) {
 // Takes the readings that were shown, as she has left them. If she changed any, they're her new
 // unmixed readings.
 pub fn Sounding.adjust(edit self, readings: Profile) {
+  claim if readings == (old self).afternoon().readings {
+    identical(self, old self)
+  } else {
+    @adjusted == readings and @afternoon_high is none
+  }
+
+  claim @afternoon().readings == readings
+
   if readings == @afternoon().readings { return }
   @adjusted = readings
   @afternoon_high = none
@@ -53,4 +64,17 @@ pub fn Sounding.restore(edit self) {
 
   @adjusted = @morning
   @afternoon_high = none
+}
+
+// Trying one high leaves no trace once she tries another, and so neither does trying any number.
+pub proof fn highs_never_pile_up(sounding: Sounding, earlier: Degrees, high: Degrees) {
+  claim identical(with_high(with_high(sounding, earlier), high), with_high(sounding, high))
+  claim if high <= sounding.adjusted.levels[0].temperature {
+    identical(with_high(sounding, high).afternoon().readings, sounding.adjusted)
+  }
+}
+
+fn with_high(take sounding: Sounding, high: Degrees) -> Sounding {
+  sounding.set_high(high)
+  sounding
 }
