@@ -44,18 +44,22 @@ These are proved for every input, and each says where its proof stops:
 - **The dew point never exceeds the temperature.** A dew point that's raised stops there, and a temperature that's lowered takes the dew point with it. (profile.stet)
 - **Levels stay in strict height order.** Changing, moving, adding or removing one leaves the others alone, and levels that keep the rules always make a profile. Which level and value a drag or an entry picks is only tested. (profile.stet)
 - **Restoring brings back the open day's morning readings exactly.** For a sample, those are always the sample's own, after any amount of undo, a reload or another tab's work. (desk.stet)
-- **No adjustment, restoring or change of day alters any day's morning readings,** and work on one day alters no other. That each control asks for the right change is only tested. (desk.stet, change.stet)
+- **No adjustment, high, restoring or change of day alters any day's morning readings,** and work on one day alters no other. That each control asks for the right change is only tested. (desk.stet, change.stet)
 - **Undo straight after a change brings back every day as it was,** and so does redo straight after an undo. That imported readings come through several undos in a row, or a reload, is only tested. (change.stet)
 - **If the lifted parcel is warmer than the highest reading, the cloud top reads "Unknown".** Its note then gives no height, and a deep cloud's verdict says only where the bubble stops. Otherwise a cloud that settles has its top reported, and before it's rounded, that's never above the highest reading. The parcel's temperature is only tested, and so are the other verdicts, the chart's marker, the sky, and putting the words on the page. (forecast.stet, wording.stet)
 - **The rising energy begins "At least" just when the cloud top reads "Unknown",** even if it's 0. Its number, the sum up to the highest reading, is only tested. (wording.stet)
 - **The verdict's headline never says that a bubble stalls unless it runs out of energy within the readings,** and one that runs out is never taken to leave them. The energy that each step gains or costs is only tested, and so is whether a bubble that gets to the highest reading cold has a top. (fate.stet, wording.stet)
 - **When the warmth is called reached, a bubble breaks through at every tenth of a degree from it up to the present temperature.** It's called reached just when the bubble is through. It's never below the dew point, and unless it's at the dew point, a tenth less stalls. A stuck bubble is given the first warmer tenth that breaks through, if there's one up to 60 °C. How far a bubble gets is only tested, and so are giving the note the present temperature, printing the degrees, and the chart's marker. (breakthrough.stet, wording.stet)
+- **Highs never pile up.** Setting one leaves the unmixed readings alone, and gives the same day whichever high came before. A high stops at the ends of its range, and the lowest shows the unmixed readings exactly. That the page draws the day's mixed readings, and that a high comes through a reload, is only tested. (sounding.stet, change.stet)
+- **Mixing never lowers a reading's temperature, never moves or removes a reading, and changes none above the layer's top.** It adds no level but the top. The ground takes the high, and each level below the top takes the line's nearest tenth. The range ends at 60 °C, or at the warmest high whose line is no warmer than some reading. That the top is the first meter where the line meets the curve is only tested, and so are a new level's temperature and all the mixed dew points. (mixing.stet)
+- **Any other adjustment makes its result the unmixed readings, unless it changes none that are shown,** and then it changes nothing. Restoring drops the mixing. (sounding.stet, change.stet)
+- **At the high that's found to break through, the bubble does, and at no cooler high in the range.** If none is found, none in the range does, and that counts as over 60 °C just when the range gets that far. It's found to need no warming just when the unmixed bubble is through. How far a bubble gets is only tested, and so are giving the search the unmixed readings, and the figure's words. (breakthrough.stet)
 - **Readings that are refused are never imported.** That a refusal changes nothing else, in the saved work or the undo history, is only tested. (app.stet)
-- **Every profile gets a forecast,** without a panic or an endless loop. (forecast.stet)
+- **Every profile gets a forecast,** without a panic or an endless loop. The same goes for mixing it to any high in its range, and for finding its high to break through. (forecast.stet, mixing.stet, breakthrough.stet)
 
 The compiler checks that the page saves only through the function that makes those changes (app.stet), and that only the import dialog calls `state.open_own` (package.stet). That the rest of state.stet never asks for an import is only tested.
 
-Saved work is checked at run time, as it's read. If a profile breaks a rule, or a sample's morning isn't that sample's, none of it is loaded. The page warns of that, and the next change replaces it, leaving a copy in the browser's storage under `desk.unread`.
+Saved work is checked at run time, as it's read. If a profile breaks a rule, a high is outside its range, or a sample's morning isn't that sample's, none of it is loaded. The page warns of that, and the next change replaces it, leaving a copy in the browser's storage under `desk.unread`.
 
 These are only tested:
 
@@ -63,6 +67,7 @@ These are only tested:
   - Every figure is compared with a slow model that solves the same equations a meter at a time, on the samples and on generated days (physics.tests). The cloud base agrees to 1 m. The rest have to match a bubble within 0.005° of the model's, which is about 0.1% of a storm's rising energy. More is allowed where the air changes by several degrees in 100 m, since the page's steps are less exact there.
   - Thirteen days are compared with reference/forecast.py, which uses other equations (forecast.tests). They agree to 1% in height and 0.3° in warmth. The page's rising energy is lower, by up to 4% on the samples and 5% on the rest, mostly because it uses the textbook rate for saturated air.
   - The parcel is also checked against textbook rates and Bolton's equivalent potential temperature.
+- **The mixing's arithmetic.** It's compared with a slow model that tries each meter, on the samples and on generated readings (mixing.tests). The top and the temperatures agree exactly, and a dew point is within 0.07° of the model's unrounded one. The high to break through is checked against the slow model of the bubble (physics.tests).
 - **All that the page shows and does,** including its figures, curves, shading and sky, interrupted drags, the undo keys, saving, two tabs at once and a tab that has missed a save.
 - **Importing.** Good readings are taken exactly, and a bad line or heading is refused by its number.
 
@@ -70,15 +75,15 @@ These are only tested:
 
 A profile has 2 to 200 levels, up to 40 km above the ground, with temperatures in tenths of a degree from -120 to 60 °C. Its lowest and highest levels can't be moved or removed. Heights are above the ground on the page, and above the sea in files. The surface pressure is the standard one for the ground's elevation. There's room for one imported sounding at a time. Heights that are worked out are rounded to ten meters, which may show a cloud top up to 5 m above the highest reading.
 
-Finding the warmth takes a climb for each tenth of a degree between it and the present temperature, so dragging is slower when they're far apart.
+Finding the warmth takes a climb for each tenth of a degree between it and the present temperature, so dragging is slower when they're far apart. Finding the high to break through takes a mixing and a climb for each tenth too. It's repeated as readings are dragged, but not as the high slides. On a desktop that adds 1 to 10 ms to a move on the samples, with Winter fog the slowest, and about 0.4 s on the worst 200 levels that were tried.
 
 Undo goes back 200 steps, and each press of an arrow key is one. Tabs share one desk, so a change in one drops the others' undo history, drags and half-typed entries. A tab that has missed a save catches up at its next change, and says that the change wasn't made. Saved work stays in the browser's local storage, under `desk`, and later versions of the page must still load it. A browser that's killed can lose its last minute of saves there.
 
 ## The code
 
-It's in site/src. The rules are in files with no vars or views: profile, sounding and desk hold the readings, and change has all that can be done to them; air, parcel, layers, fate, breakthrough and forecast do the physics; and frame, handle and gesture do the chart's geometry. state.stet makes and saves those changes, and the views start at app.stet.
+It's in site/src. The rules are in files with no vars or views: profile, sounding and desk hold the readings, and change has all that can be done to them; air, mixing, parcel, layers, fate, breakthrough and forecast do the physics; and frame, handle and gesture do the chart's geometry. state.stet makes and saves those changes, and the views start at app.stet.
 
-Changing a sample's readings would make saved work unreadable, so `stet check` stops that. Add a new sample instead.
+Changing a sample's readings would make saved work unreadable, so `stet check` stops that. Add a new sample instead. The same goes for narrowing the high's range.
 
 The page uses Stet's look, data table, undo, dialog, file button, toasts, tooltips, shortcuts and icons. It leaves out:
 
