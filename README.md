@@ -5,6 +5,7 @@ Adjust a morning's balloon readings, and see whether a bubble of surface air sta
 - **Drag a dot** to change a temperature or a dew point, or a grip to move a level. The arrow keys work too, with Shift for larger steps. Escape abandons a drag, and Ctrl+Z undoes.
 - **Draw** a curve with one stroke up the chart, or type exact values in the table, where levels can also be added and removed.
 - **Set the afternoon high,** by its slider or its field, to mix the lowest air as sunshine would.
+- **Lift or sink the air aloft** by 100 m a press, as a front or high pressure would.
 - **Release a bubble** to watch it rise, and **Restore morning** to start again.
 - **Choose** one of six invented days, or import your own heights, temperatures and dew points. Your work is kept in the browser.
 
@@ -36,6 +37,16 @@ Sunshine stirs the lowest air, and mixes its moisture. The afternoon high does t
 - **Any other adjustment of a mixed afternoon makes the result her new unmixed readings,** even by a surface slider. The page shows that while she's still dragging. One that ends with no reading changed leaves the mixing alone.
 - **The afternoon high to break through** is the coolest in the range at which the bubble does. If none does, it's "Over 60.0 °C" when the range gets that far, and otherwise "Unknown". Its note is "No warming needed" if the unmixed bubble is through, and otherwise always "With the lowest air mixed".
 - **The two warmths differ.** The surface warmth heats only the ground of the readings that are shown, so the bubble keeps all of its moisture. The afternoon high also mixes in the air above, which is usually drier, so the cloud starts higher and more warmth is needed. Loaded gun needs 33.6 °C at the surface alone, but a high of 36.4 °C.
+
+### Lifting and sinking
+
+"Lift 100 m" raises every level between the ground and the highest reading by 100 m, and takes 1.0° from its temperature and 0.2° from its dew point. "Sink 100 m" does the opposite. These are the rates for clear air, and they're used even where it's saturated.
+
+- **A press is an adjustment by hand** of the readings that are shown, and one step to undo. It never changes the ground's reading or the highest one, and never adds or removes a level.
+- **Degrees stop at -120 and 60 °C, and a dew point stops at its temperature.** So a lift takes more than 0.2° from the dew point of air that it saturates.
+- **A level with no room stops a meter short** of the ground, the highest reading or a level that has stopped, as it does in a drag. Its degrees still change in full, and the other levels still move 100 m. A note by the buttons says when there's no room. It isn't a toast, which could cover them on a phone.
+- **The opposite button only reverses a press that met none of those limits.** Undo always does.
+- **A button is disabled if it would change nothing.** That's when only two levels are shown, or when every height and degree is at its limit.
 
 ## What's proved and what's tested
 
