@@ -24,6 +24,12 @@ pub table Curve | label: Str {
   dew_point     | "Dew point"
 }
 
+// What one press does to the air aloft. The degrees are the rates for clear air.
+pub table Shift | label: Str   | meters: Int | warming: Degrees | moistening: Degrees {
+  lift          | "Lift 100 m" | 100         | -1.0             | -0.2
+  sink          | "Sink 100 m" | -100        | 1.0              | 0.2
+}
+
 pub data Level { height: Height, temperature: Temperature, dew_point: Temperature }
 
 pub fn Level.value(self, curve: Curve) -> Temperature {
@@ -125,6 +131,34 @@ pub fn Profile.move(edit self, index: Size, height: Int) {
   }
 
   @levels[index].height = height.clamp(@levels[index - 1].height + 1, @levels[index + 1].height - 1)
+}
+
+// Lifts or sinks the inner levels. Each stops at the same limits as it would if it were dragged.
+pub fn Profile.shift(edit self, shift: Shift) {
+  last = @levels.size - 1
+  for step in 1..last {
+    // The level in front goes first, to make room for the next.
+    index = if shift == :lift { last - step } else { step }
+    was = @levels[index]
+    @move(index, was.height + shift.meters)
+    @set(index, :temperature, within_limits(was.temperature + shift.warming))
+    @set(index, :dew_point, within_limits(was.dew_point + shift.moistening))
+  }
+}
+
+fn within_limits(degrees: Degrees) -> Temperature { max(coldest, min(degrees, hottest)) }
+
+pub fn Profile.shifted(take self, shift: Shift) -> Profile {
+  @shift(shift)
+  self
+}
+
+// Whether a shift would change any reading.
+pub fn Profile.can_shift(self, shift: Shift) -> Bool { @shifted(shift) != self }
+
+// Whether every inner level has room to go the whole way.
+pub fn Profile.has_room_to(self, shift: Shift) -> Bool {
+  @levels[1..@levels.size - 1].all(level => 0 < level.height + shift.meters < @highest().height)
 }
 
 pub fn Profile.remove(edit self, index: Size) {
