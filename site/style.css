@@ -66,7 +66,7 @@ main > .alert { grid-column: 1 / -1; margin: 0 }
 .stage {
   display: grid;
   grid-template-columns: minmax(0, 1fr) 29%;
-  height: clamp(26rem, 100dvh - 16.5rem, 56rem);
+  height: clamp(26rem, 100dvh - 19.5rem, 56rem);
 }
 
 .readings { border: 0; border-radius: 0 }

@@ -1,5 +1,6 @@
 import widgets/toasts
 import widgets/tooltips
+import ./aloft { AirAloft }
 import ./chart { Chart, Legend }
 import ./guide { Guide }
 import ./high { AfternoonHigh }
@@ -41,6 +42,7 @@ view Page() {
       </div>
       <div class="stage"><Chart/><Sky frame={chart.frame}/></div>
       <AfternoonHigh/>
+      <AirAloft/>
       <Legend/>
     </section>
     <div class="sidebar"><Report/><SurfaceAir frame={chart.frame}/></div>

@@ -7,13 +7,15 @@ test "the page fits a phone" {
   tab = open_tab("/")
   tab.resize(each(320, 390), 800)
   enter_high(tab, "60")
-  for part in ["html", ".readings", ".afternoon", "dl", ".segmented"] {
+  for part in ["html", ".readings", ".afternoon", ".aloft", "dl", ".segmented"] {
     expect not tab.overflows_horizontally(css(part))
   }
 
   // A panel clips what doesn't fit, and so the page wouldn't overflow.
   panel = tab.bounding_box(css("[aria-label=Chart]"))
-  for control in ["Move dots", "Draw temperature", "Draw dew point", "Afternoon high"] {
+  for control in [
+    "Move dots", "Draw temperature", "Draw dew point", "Afternoon high", "Lift 100 m", "Sink 100 m",
+  ] {
     box = tab.bounding_box(control)
     expect panel.x < box.x and box.x + box.width < panel.x + panel.width
     expect not tab.overflows_horizontally(control)

@@ -173,7 +173,7 @@ test "no control saves over work that its tab hasn't seen" {
     expect_to_catch_up(tab, newer, () => adjust_by(tab, way, 8.9))
   }
 
-  for button in ["Undo", "Redo", "Restore morning"] {
+  for button in ["Undo", "Redo", "Restore morning", "Lift 100 m", "Sink 100 m"] {
     expect_to_catch_up(tab, newer, () => tab.click(button))
   }
 
@@ -308,6 +308,18 @@ test "another tab's change drops a high that's half typed or being slid" {
   tab.point_at("Afternoon high", 320.0, 5.0)
   tab.pointer_up()
   expect [mixed_depth(tab), mixed_depth(other)] == ["Mixed up to 1,347 m", "Mixed up to 1,347 m"]
+}
+
+test "presses in two tabs add up, and a press drops a drag that's under way" {
+  (tab, other) = (open_tab("/"), open_tab("/"))
+  other.click("Lift 100 m")
+  hold_and_move(tab, 0, 26.5, 30.0)
+  tab.press_in("Lift 100 m", "enter")
+  tab.pointer_up()
+  for each_tab in [tab, other] {
+    expect reading(each_tab, "Temperature at 0 m") == "26.5 °C"
+    expect reading(each_tab, "Temperature at 600 m") == "20.4 °C"
+  }
 }
 
 // Her own readings with a warmer ground, as the page saved them before it had a high.

@@ -22,6 +22,13 @@ pub fn mixed_depth(top: Height) -> Text {
   if top == 0 { "Not mixed" } else { "Mixed up to {top.with_commas()} m" }
 }
 
+pub table room_aloft(has_room_to_lift: Bool, has_room_to_sink: Bool) -> Str {
+  true  | true  => ""
+  false | true  => "Some levels have no room to rise 100 m."
+  true  | false => "Some levels have no room to sink 100 m."
+  false | false => "Some levels have no room to move 100 m."
+}
+
 fn joules(energy: F64) -> Text { "{energy.round().to_int_clamped().with_commas()} J/kg" }
 
 pub fn verdict(forecast: Forecast) -> Verdict {
