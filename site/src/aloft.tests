@@ -137,6 +137,10 @@ test "a level stops below the highest reading, and a press that would change not
   expect room(tab) == "Some levels have no room to move 100 m."
 }
 
+test "the guide says which rates these are" {
+  expect open_tab("/").has_text(css(".guide"), "which are the rates for clear air")
+}
+
 test "the keyboard presses the buttons again and again, and undoes that" {
   tab = open_tab("/")
   tab.focus("Afternoon high")

@@ -39,5 +39,11 @@ pub view Guide() {
       "afternoon high also mixes in the air above, which is usually drier. That raises the cloud "
       "base, so it usually takes more warmth to break through."
     </p>
+    <p>
+      <strong>"Air aloft rises ahead of a front, and sinks under high pressure. "</strong>
+      "A lift raises the levels between the ground and the highest reading by 100 m, and takes "
+      "1.0° from their temperatures and 0.2° from their dew points, which are the rates for clear "
+      "air. A sink does the opposite, and a level with no room stops short."
+    </p>
   </section>
 }
