@@ -69,7 +69,8 @@ main > .alert { grid-column: 1 / -1; margin: 0 }
   height: clamp(26rem, 100dvh - 19.5rem, 56rem);
 }
 
-.readings { border: 0; border-radius: 0 }
+.readings { container: readings / inline-size; border: 0; border-radius: 0 }
+.readings td:has(small) { padding-right: 0 }
 .readings :is(th, td):first-child { padding-left: 1rem }
 .readings :is(th, td):last-child { padding-right: 0.75rem }
 

@@ -1,5 +1,10 @@
 small { margin-left: 0.5rem; color: var(--muted-foreground) }
 
+/* Any narrower, and the longest hint, such as "was -108.8", would be cut off. */
+@container readings (width < 46.5rem) {
+  small { display: none }
+}
+
 .bubble {
   display: inline-block;
   min-width: 3.4rem;

@@ -91,7 +91,7 @@ view CurveField(row: Row, curve: Curve) {
     on.change={enter(value)}
   />
   if original is some(level) and level.value(curve) != current {
-    <small class="wide-only">"was {level.value(curve)}"</small>
+    <small>"was {level.value(curve)}"</small>
   }
 }
 

@@ -1,5 +1,5 @@
 import test_tabs { BrowserTab, css, open_tab }
-import ./screen { drag, reading }
+import ./screen { drag, import_readings, reading }
 
 with test_tabs
 
@@ -131,4 +131,21 @@ test "while an entry is being typed, Ctrl+Z takes back only the typing" {
 
   tab.press("ctrl+z")
   expect row(tab, 0) == "0 26.5 20.0"
+}
+
+test "the longest hint of what a reading was is shown whole or not at all" {
+  set_time_limit(120s)
+  tab = open_tab("/")
+  import_readings(tab, "0,20,10\n1000,-100,-108.8")
+  enter(tab, "Level 1 temperature", "-110")
+  for (width, is_shown) in [
+    (320, false), (768, true), (960, false), (1024, false), (1150, false), (1154, true),
+    (1280, true),
+  ] {
+    tab.resize(width, 800)
+    expect tab.is_visible("was -100.0") == is_shown and tab.is_visible("was -108.8") == is_shown
+    for column in [2, 3] {
+      expect not tab.overflows_horizontally(css("tr:has(small) td:nth-child({column})"))
+    }
+  }
 }
