@@ -71,3 +71,17 @@ test "random use doesn't break the page" {
   tab.run_random_steps(40)
   expect tab.count(css("#chart")) == 1
 }
+
+test "figures that are side by side on a phone line up" {
+  tab = open_tab("/")
+  tab.resize(320, 800)
+  for day in ["Loaded gun", "Early burst", "Winter fog"] {
+    tab.type("Sounding", day)
+    for (left, right) in [("cloud_base", "cloud_top"), ("rising_energy", "lid")] {
+      for part in ["dt", ".value", ".note"] {
+        expect tab.bounding_box(css("#figure-{left} {part}")).y
+          == tab.bounding_box(css("#figure-{right} {part}")).y
+      }
+    }
+  }
+}

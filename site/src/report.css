@@ -22,6 +22,11 @@ dd { margin: 0 }
   text-wrap: balance;
 }
 
+/* On a phone, a note may take more lines than its neighbor's, and centering would offset them. */
+@media (width < 40rem) {
+  dl > div { align-content: start }
+}
+
 /* Half of a small phone is too narrow for "Over 60.0 °C". */
 @media (width < 24rem) {
   #figure-warmth, #figure-high { grid-column: 1 / -1 }
