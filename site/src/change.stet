@@ -2,12 +2,13 @@
 import extra/undo
 import ./desk { Day, Desk }
 import ./mixing { warmest_high }
-import ./profile { Degrees, Profile }
+import ./profile { Degrees, Profile, Shift }
 import ./sounding { Sounding }
 
 pub type History = undo.History<Desk>
 
-// A drag, a stroke, a surface slider, an arrow key and a table entry all end as an `adjust`.
+// A drag, a stroke, a surface slider, an arrow key, a table entry and a shift all end as an
+// `adjust`.
 pub type Change =
   | adjust(Profile)
   | set_high(Degrees)
@@ -89,6 +90,20 @@ pub fn Change.preview(self, take desk: Desk) -> Sounding {
   var history = History.new()
   @apply(edit desk, edit history)
   desk.sounding
+}
+
+// One undo takes back one press of Lift or Sink, mixing and all, whatever came before it.
+pub proof fn undo_takes_back_a_shift(desk: Desk, history: History, shift: Shift) {
+  require history.max_steps > 0 and desk.sounding.afternoon().readings.can_shift(shift)
+  claim identical(shifted_and_undone(desk, history, shift), desk)
+}
+
+fn shifted_and_undone(take desk: Desk, take history: History, shift: Shift) -> Desk {
+  require history.max_steps > 0
+
+  Change.adjust(desk.sounding.afternoon().readings.shifted(shift)).apply(edit desk, edit history)
+  Change.undo.apply(edit desk, edit history)
+  desk
 }
 
 fn undone(take desk: Desk, take history: History) -> Desk {

@@ -135,14 +135,54 @@ pub fn Profile.move(edit self, index: Size, height: Int) {
 
 // Lifts or sinks the inner levels. Each stops at the same limits as it would if it were dragged.
 pub fn Profile.shift(edit self, shift: Shift) {
+  spec before = old @levels
+  claim @levels.size == before.size and @elevation == old @elevation
+  claim @surface() == old @surface() and @highest() == old @highest()
+  claim every i in 1..before.size - 1 { is_shifted(before[i], @levels, i, shift) }
+
+  // No level goes the wrong way or too far, and they all go the whole way if there's room.
+  claim every i in 1..before.size - 1 {
+    rise = @levels[i].height - before[i].height
+    distance = if shift == :lift { rise } else { -rise }
+    0 <= distance <= 100 and (distance == 100 or not old @has_room_to(shift))
+  }
+
+  claim never panics
+
   last = @levels.size - 1
   for step in 1..last {
+    invariant @levels.size == before.size and @elevation == old @elevation
+    invariant every i in 0..=last {
+      if 0 < i < last and (if shift == :lift { last - i } else { i }) < step {
+        rise = @levels[i].height - before[i].height
+        distance = if shift == :lift { rise } else { -rise }
+        is_shifted(before[i], @levels, i, shift)
+          and 0 <= distance <= 100
+          and (distance == 100 or not old @has_room_to(shift))
+      } else {
+        @levels[i] == before[i]
+      }
+    }
+
     // The level in front goes first, to make room for the next.
     index = if shift == :lift { last - step } else { step }
     was = @levels[index]
     @move(index, was.height + shift.meters)
     @set(index, :temperature, within_limits(was.temperature + shift.warming))
     @set(index, :dew_point, within_limits(was.dew_point + shift.moistening))
+  }
+}
+
+// The rule for one level, written out again for the claims. Degrees are in tenths.
+spec fn is_shifted(was: Level, levels: [Level], index: Int, shift: Shift) -> Bool {
+  now = levels[index]
+  match shift {
+    :lift => now.height == min(was.height + 100, levels[index + 1].height - 1)
+      and now.temperature.units == max(was.temperature.units - 10, -1200)
+      and now.dew_point.units == min(max(was.dew_point.units - 2, -1200), now.temperature.units)
+    :sink => now.height == max(was.height - 100, levels[index - 1].height + 1)
+      and now.temperature.units == min(was.temperature.units + 10, 600)
+      and now.dew_point.units == min(was.dew_point.units + 2, 600)
   }
 }
 
@@ -154,7 +194,12 @@ pub fn Profile.shifted(take self, shift: Shift) -> Profile {
 }
 
 // Whether a shift would change any reading.
-pub fn Profile.can_shift(self, shift: Shift) -> Bool { @shifted(shift) != self }
+pub fn Profile.can_shift(self, shift: Shift) -> Bool {
+  claim if @levels.size == 2 { not result }
+  claim if @levels.size > 2 and @has_room_to(shift) { result }
+
+  @shifted(shift) != self
+}
 
 // Whether every inner level has room to go the whole way.
 pub fn Profile.has_room_to(self, shift: Shift) -> Bool {
