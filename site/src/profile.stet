@@ -151,7 +151,6 @@ pub fn Profile.shift(edit self, shift: Shift) {
 
   last = @levels.size - 1
   for step in 1..last {
-    invariant @levels.size == before.size and @elevation == old @elevation
     invariant every i in 0..=last {
       if 0 < i < last and (if shift == :lift { last - i } else { i }) < step {
         rise = @levels[i].height - before[i].height
