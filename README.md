@@ -64,6 +64,8 @@ These are proved for every input, and each says where its proof stops:
 - **Highs never pile up.** Setting one leaves the unmixed readings alone, and gives the same day whichever high came before. A high stops at the ends of its range, and the lowest shows the unmixed readings exactly. That the page draws the day's mixed readings, and that a high comes through a reload, is only tested. (sounding.stet, change.stet)
 - **Mixing never lowers a reading's temperature, never moves or removes a reading, and changes none above the layer's top.** It adds no level but the top. The ground takes the high, and each level below the top takes the line's nearest tenth. The range ends at 60 °C, or at the warmest high whose line is no warmer than some reading. That the top is the first meter where the line meets the curve is only tested, and so are a new level's temperature and all the mixed dew points. (mixing.stet)
 - **Any other adjustment makes its result the unmixed readings, unless it changes none that are shown,** and then it changes nothing. Restoring drops the mixing. (sounding.stet, change.stet)
+- **Lifting and sinking never change the ground's reading or the highest one, and never add or remove a level.** Every other level's height and degrees change just as the rules above say, and none goes the wrong way or more than 100 m. That each button asks for its own shift of the readings that are shown is only tested, and so is the note about room. (profile.stet)
+- **One undo takes back a lift or a sink that changed a reading,** exactly, and brings back any mixing. That a button is disabled when it would change none is only tested, and so are several undos in a row. (change.stet)
 - **At the high that's found to break through, the bubble does, and at no cooler high in the range.** If none is found, none in the range does, and that counts as over 60 °C just when the range gets that far. It's found to need no warming just when the unmixed bubble is through. How far a bubble gets is only tested, and so are giving the search the unmixed readings, and the figure's words. (breakthrough.stet)
 - **Readings that are refused are never imported.** That a refusal changes nothing else, in the saved work or the undo history, is only tested. (app.stet)
 - **Every profile gets a forecast,** without a panic or an endless loop. The same goes for mixing it to any high in its range, and for finding its high to break through. (forecast.stet, mixing.stet, breakthrough.stet)
@@ -79,6 +81,7 @@ These are only tested:
   - Thirteen days are compared with reference/forecast.py, which uses other equations (forecast.tests). They agree to 1% in height and 0.3° in warmth. The page's rising energy is lower, by up to 4% on the samples and 5% on the rest, mostly because it uses the textbook rate for saturated air.
   - The parcel is also checked against textbook rates and Bolton's equivalent potential temperature.
 - **The mixing's arithmetic.** It's compared with a slow model that tries each meter, on the samples and on generated readings (mixing.tests). The top and the temperatures agree exactly, and a dew point is within 0.07° of the model's unrounded one. The high to break through is checked against the slow model of the bubble (physics.tests).
+- **Runs of lifts and sinks** are compared with a plain model, on generated readings that may be crowded (profile.tests).
 - **All that the page shows and does,** including its figures, curves, shading and sky, interrupted drags, the undo keys, saving, two tabs at once and a tab that has missed a save.
 - **Importing.** Good readings are taken exactly, and a bad line or heading is refused by its number.
 
@@ -87,6 +90,8 @@ These are only tested:
 A profile has 2 to 200 levels, up to 40 km above the ground, with temperatures in tenths of a degree from -120 to 60 °C. Its lowest and highest levels can't be moved or removed. Heights are above the ground on the page, and above the sea in files. The surface pressure is the standard one for the ground's elevation. There's room for one imported sounding at a time. Heights that are worked out are rounded to ten meters, which may show a cloud top up to 5 m above the highest reading.
 
 Finding the warmth takes a climb for each tenth of a degree between it and the present temperature, so dragging is slower when they're far apart. Finding the high to break through takes a mixing and a climb for each tenth too. It's repeated as readings are dragged, but not as the high slides. On a desktop that adds 1 to 10 ms to a move on the samples, with Winter fog the slowest, and about 0.4 s on the worst 200 levels that were tried.
+
+The table's "was" hints are left out where the longest wouldn't fit, as on a phone or in a window of 1,024 px.
 
 Undo goes back 200 steps, and each press of an arrow key is one. Tabs share one desk, so a change in one drops the others' undo history, drags and half-typed entries. A tab that has missed a save catches up at its next change, and says that the change wasn't made. Saved work stays in the browser's local storage, under `desk`, and later versions of the page must still load it. A browser that's killed can lose its last minute of saves there.
 
