@@ -50,31 +50,53 @@ Sunshine stirs the lowest air, and mixes its moisture. The afternoon high does t
 
 ## What's proved and what's tested
 
-These are proved for every input, and each says where its proof stops:
+The rules below are proved for every input. They share three gaps, which are only tested:
 
-- **The dew point never exceeds the temperature.** A dew point that's raised stops there, and a temperature that's lowered takes the dew point with it. (profile.stet)
-- **Levels stay in strict height order.** Changing, moving, adding or removing one leaves the others alone, and levels that keep the rules always make a profile. Which level and value a drag or an entry picks is only tested. (profile.stet)
-- **Restoring brings back the open day's morning readings exactly.** For a sample, those are always the sample's own, after any amount of undo, a reload or another tab's work. (desk.stet)
-- **No adjustment, high, restoring or change of day alters any day's morning readings,** and work on one day alters no other. That each control asks for the right change is only tested. (desk.stet, change.stet)
-- **Undo straight after a change brings back every day as it was,** and so does redo straight after an undo. That imported readings come through several undos in a row, or a reload, is only tested. (change.stet)
-- **If the lifted parcel is warmer than the highest reading, the cloud top reads "Unknown".** Its note then gives no height, and a deep cloud's verdict says only where the bubble stops. Otherwise a cloud that settles has its top reported, and before it's rounded, that's never above the highest reading. The parcel's temperature is only tested, and so are the other verdicts, the chart's marker, the sky, and putting the words on the page. (forecast.stet, wording.stet)
-- **The rising energy begins "At least" just when the cloud top reads "Unknown",** even if it's 0. Its number, the sum up to the highest reading, is only tested. (wording.stet)
-- **The verdict's headline never says that a bubble stalls unless it runs out of energy within the readings,** and one that runs out is never taken to leave them. The energy that each step gains or costs is only tested, and so is whether a bubble that gets to the highest reading cold has a top. (fate.stet, wording.stet)
-- **When the warmth is called reached, a bubble breaks through at every tenth of a degree from it up to the present temperature.** It's called reached just when the bubble is through. It's never below the dew point, and unless it's at the dew point, a tenth less stalls. A stuck bubble is given the first warmer tenth that breaks through, if there's one up to 60 °C. How far a bubble gets is only tested, and so are giving the note the present temperature, printing the degrees, and the chart's marker. (breakthrough.stet, wording.stet)
-- **Highs never pile up.** Setting one leaves the unmixed readings alone, and gives the same day whichever high came before. A high stops at the ends of its range, and the lowest shows the unmixed readings exactly. That the page draws the day's mixed readings, and that a high comes through a reload, is only tested. (sounding.stet, change.stet)
-- **Mixing never lowers a reading's temperature, never moves or removes a reading, and changes none above the layer's top.** It adds no level but the top. The ground takes the high, and each level below the top takes the line's nearest tenth. The range ends at 60 °C, or at the warmest high whose line is no warmer than some reading. That the top is the first meter where the line meets the curve is only tested, and so are a new level's temperature and all the mixed dew points. (mixing.stet)
-- **Any other adjustment makes its result the unmixed readings, unless it changes none that are shown,** and then it changes nothing. Restoring drops the mixing. (sounding.stet, change.stet)
-- **Lifting and sinking never change the ground's reading or the highest one, and never add or remove a level.** Every other level's height and degrees change just as the rules above say, and none goes the wrong way or more than 100 m. That each button asks for its own shift of the readings that are shown is only tested, and so is the note about room. (profile.stet)
-- **One undo takes back a lift or a sink that changed a reading,** exactly, and brings back any mixing. That a button is disabled when it would change none is only tested, and so are several undos in a row. (change.stet)
-- **At the high that's found to break through, the bubble does, and at no cooler high in the range.** If none is found, none in the range does, and that counts as over 60 °C just when the range gets that far. It's found to need no warming just when the unmixed bubble is through. How far a bubble gets is only tested, and so are giving the search the unmixed readings, and the figure's words. (breakthrough.stet)
-- **Readings that are refused are never imported.** That a refusal changes nothing else, in the saved work or the undo history, is only tested. (app.stet)
-- **Every profile gets a forecast,** without a panic or an endless loop. The same goes for mixing it to any high in its range, and for finding its high to break through. (forecast.stet, mixing.stet, breakthrough.stet)
+- **The controls and the screen.** The proofs start from a change, such as "set this level to 8.0 °C". They don't show that a control asks for the right change to the right level, that the page saves the result and keeps it for undo, or that it draws the right readings and words. REVIEWS.md has a case where the table picks the wrong level.
+- **The physics.** The proofs take as given the parcel's temperature, the energy that it gains or spends, the mixed dew points, and the heights of a cloud's base and top. So "breaks through" means by the page's own sums.
+- **Longer histories.** Several undos in a row, a reload and another tab's work are only tested, except where a rule names them.
 
-The compiler checks that the page saves only through the function that makes those changes (app.stet), and that only the import dialog calls `state.open_own` (package.stet). That the rest of state.stet never asks for an import is only tested.
+### Proved of the readings
+
+These are in profile.stet, sounding.stet, desk.stet and change.stet, and the last is in app.stet.
+
+- **The dew point never exceeds the temperature.** A dew point that's raised stops there, and a temperature that's lowered takes the dew point with it.
+- **Levels stay in strict height order.** Changing, moving, adding or removing one leaves the others alone.
+- **Lifting and sinking never change the ground's reading or the highest one, and never add or remove a level.** Every other level's height and degrees change as "Lifting and sinking" says, and none goes the wrong way or more than 100 m.
+- **Restoring brings back the open day's morning readings exactly,** and drops the mixing. A sample's morning is always the sample's own, even after many undos, a reload or another tab's work.
+- **No adjustment, high, restoring or change of day alters any day's morning readings,** and work on one day alters no other.
+- **One undo takes back the last change exactly,** if that changed anything. This includes a lift or a sink, and brings back any mixing. A redo straight afterward takes back the undo.
+- **Only readings that the import accepted are imported.** Which text it accepts, and that it reads the numbers correctly, is only tested. So is that a refusal leaves your work and its undo history alone.
+
+### Proved of the forecast
+
+These are in forecast.stet, fate.stet, breakthrough.stet and wording.stet.
+
+- **If the parcel is warmer than the highest reading when it's lifted there, the cloud top reads "Unknown",** and its note gives no height. If a lid stops a deep cloud lower down, the verdict says only where the bubble stops.
+- **Otherwise, a cloud that settles has its top reported.** Before it's rounded, that's never above the highest reading.
+- **The rising energy begins "At least" just when the cloud top reads "Unknown",** even if it's 0.
+- **The verdict's headline never says that a bubble stalls unless it runs out of energy within the readings.** One that runs out is never taken to climb out of them. Whether a bubble that gets to the highest reading cold is given a top is only tested.
+- **The surface warmth is called reached just when the bubble breaks through.** It then breaks through at every tenth of a degree from that warmth up to the present temperature. The warmth is never below the dew point, and unless it's at the dew point, a tenth less stalls.
+- **For a bubble that stalls, the surface warmth is the first warmer tenth that breaks through,** if there's one up to 60 °C.
+- **Working out a forecast never crashes or loops forever,** whatever the readings. Nor does mixing them, or finding their high to break through. Drawing the result is only tested.
+
+### Proved of the afternoon
+
+These are in sounding.stet, change.stet, mixing.stet and breakthrough.stet.
+
+- **Highs never pile up.** Setting one leaves the unmixed readings alone, and gives the same day whichever high came before. The lowest high gives the unmixed readings exactly.
+- **A high stops at the ends of its range.** That runs from the unmixed ground temperature up to the warmest high whose line still meets the readings, or to 60 °C if that comes first.
+- **Mixing never lowers a reading's temperature, never moves or removes a reading, and changes none above the layer's top.** It adds no level but the top. The ground takes the high, and each level below the top takes the line's temperature, to the nearest tenth. That the top itself has the right height and temperature is only tested.
+- **An adjustment by hand makes its result the unmixed readings.** If it changes none of the readings that are shown, it leaves the mixing alone.
+- **The high to break through is the coolest in the range at which the bubble does.** It needs no warming just when the unmixed bubble is through. If no high is found, none in the range breaks through, and that counts as over 60 °C just when the range gets that far. That the search is given the unmixed readings is only tested.
+
+### Checked in other ways
+
+The compiler checks that the page saves through just one function, `state.make` (app.stet), and that only the import dialog calls `state.open_own` (package.stet). That the rest of state.stet never asks for an import is only tested.
 
 Saved work is checked at run time, as it's read. If a profile breaks a rule, a high is outside its range, or a sample's morning isn't that sample's, none of it is loaded. The page warns of that, and the next change replaces it, leaving a copy in the browser's storage under `desk.unread`.
 
-These are only tested:
+### Only tested
 
 - **The physics,** including the rising energy and the lid's strength. Nothing has been compared with real weather, or with an operational tool.
   - Every figure is compared with a slow model that solves the same equations a meter at a time, on the samples and on generated days (physics.tests). The cloud base agrees to 1 m. The rest have to match a bubble within 0.005° of the model's, which is about 0.1% of a storm's rising energy. More is allowed where the air changes by several degrees in 100 m, since the page's steps are less exact there.
