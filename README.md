@@ -26,6 +26,11 @@ It's written in Stet, whose pages are experimental, and has only been tried in C
 - **A heading is a line with no digits above an import's first reading.** It's refused if one of its words is ft, feet, km, F, degF or Fahrenheit, or else NaN, and is otherwise skipped. A word is a whole run of the letters a to z, in either case. Other names for units, such as kft or TempF, aren't noticed, and "Fécamp" is refused for its F.
 - **Where two dots overlap,** a drag to the right takes the temperature, and one to the left takes the dew point.
 
+### Entries and presses
+
+- **A control stays with its level** as a high, an undo or another edit adds, removes or moves levels, and so does the focus. A mixed layer's added top is a new level for each high.
+- **A press acts on the level that she saw under it,** even if it also ends an entry that moves things. It does nothing if that level has gone, or if its button has moved from under her.
+
 ### The afternoon
 
 Sunshine stirs the lowest air, and mixes its moisture. The afternoon high does that to the *unmixed readings*, which are the morning's with any adjustments by hand.
@@ -52,7 +57,7 @@ Sunshine stirs the lowest air, and mixes its moisture. The afternoon high does t
 
 The rules below are proved for every input. They share three gaps, which are only tested:
 
-- **The controls and the screen.** The proofs start from a change, such as "set this level to 8.0 °C". They don't show that a control asks for the right change to the right level, that the page saves the result and keeps it for undo, or that it draws the right readings and words. REVIEWS.md has a case where the table picks the wrong level.
+- **The controls and the screen.** The proofs start from a change, such as "set this level to 8.0 °C". They don't show that a control asks for the right change to the right level, that the page saves the result and keeps it for undo, or that it draws the right readings and words.
 - **The physics.** The proofs take as given the parcel's temperature, the energy that it gains or spends, the mixed dew points, and the heights of a cloud's base and top. So "breaks through" means by the page's own sums.
 - **Longer histories.** Several undos in a row, a reload and another tab's work are only tested, except where a rule names them.
 
@@ -119,7 +124,7 @@ Undo goes back 200 steps, and each press of an arrow key is one. Tabs share one 
 
 ## The code
 
-It's in site/src. The rules are in files with no vars or views: profile, sounding and desk hold the readings, and change has all that can be done to them; air, mixing, parcel, layers, fate, breakthrough and forecast do the physics; and frame, handle and gesture do the chart's geometry. state.stet makes and saves those changes, and the views start at app.stet.
+It's in site/src. The rules are in files with no vars or views: profile, sounding and desk hold the readings, roster says which level is which, and change has all that can be done to them; air, mixing, parcel, layers, fate, breakthrough and forecast do the physics; and frame, handle and gesture do the chart's geometry. state.stet makes and saves those changes, and the views start at app.stet.
 
 Changing a sample's readings would make saved work unreadable, so `stet check` stops that. Add a new sample instead. The same goes for narrowing the high's range.
 

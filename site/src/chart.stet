@@ -1,5 +1,6 @@
 import page
 import ./frame { Extent, Frame, Point }
+import ./handle { handle_near }
 import ./handles { Handles, handle_id }
 import ./plot { Plot }
 import ./state
@@ -8,6 +9,28 @@ import ./state
 var extent = Extent { width: 640.0, height: 600.0 }
 
 pub live frame = Frame.around(state.sounding.morning, state.framed_readings, @extent)
+
+// What she sees. A mouse's press ends any entry before the chart hears of it, which can move the
+// dots, so this stays behind until that press has been handled.
+var seen = (state.roster, @frame)
+
+task follow_picture {
+  restart on state.roster, @frame
+
+  await sleep(0ms)
+  @seen = (state.roster, @frame)
+}
+
+fn take_hold(pointer_id: Int, press: Point) {
+  (roster, seen_frame) = @seen
+  state.begin_drag(
+    pointer_id,
+    press,
+    handle_near(press, roster.readings, seen_frame),
+    roster,
+    @frame,
+  )
+}
 
 fn point_of(pointer: PointerEvent) -> Point { Point { x: pointer.x, y: pointer.y } }
 
@@ -29,7 +52,7 @@ pub view Chart() {
   <div
     id="chart"
     class.drawing={state.tool != :move}
-    on.pointerdown={if event.button == 0 { state.begin_drag(event.id, point_of(event), @frame) }}
+    on.pointerdown={if event.button == 0 { take_hold(event.id, point_of(event)) }}
     on.pointermove={state.continue_drag(event.id, point_of(event))}
     on.pointerup={let_go(event.id)}
     on.pointercancel={state.cancel_drag(event.id)}

@@ -1,6 +1,6 @@
 // A drag on the chart, from the press until the pointer is lifted.
 import ./frame { Frame, Point }
-import ./handle { Handle, handle_near }
+import ./handle { Handle }
 import ./profile { Curve, Profile }
 
 // Two dots that are this many pixels apart look like one.
@@ -31,11 +31,17 @@ pub type Gesture {
 }
 
 // Returns none if there's nothing to drag there.
-pub fn Gesture.begin(tool: Tool, press: Point, profile: Profile, frame: Frame) -> Gesture? {
+pub fn Gesture.begin(
+  tool: Tool,
+  press: Point,
+  pressed: Handle?,
+  profile: Profile,
+  frame: Frame,
+) -> Gesture? {
   hold: Hold = if tool.pencil is some(curve) {
     :pencil(curve, snap_to_level(press, profile, frame))
   } else {
-    try hold_at(press, profile, frame)
+    hold_of(try pressed, profile, frame)
   }
 
   Gesture { hold, frame, press, before: profile, draft: profile }
@@ -46,8 +52,7 @@ fn snap_to_level(press: Point, profile: Profile, frame: Frame) -> Point {
   if nearest is some(y) and (y - press.y).abs() <= snap { Point { ..press, y } } else { press }
 }
 
-fn hold_at(press: Point, profile: Profile, frame: Frame) -> Hold? {
-  handle = try handle_near(press, profile, frame)
+fn hold_of(handle: Handle, profile: Profile, frame: Frame) -> Hold {
   level = profile.levels[handle.index()]
   gap = frame.point_of(level, :temperature).distance_to(frame.point_of(level, :dew_point))
   if handle is :dot(index, _) and gap < overlap { :either_dot(index) } else { :handle(handle) }

@@ -1,12 +1,13 @@
 import ./frame { Extent }
-import ./handle { handles_of }
+import ./handle { handle_near, handles_of }
 import ./helpers { Row, mended_profile, profile_of }
 import ./samples { Sample }
 
 fn after_dragging(air: Profile, handle: Handle, dx: F64, dy: F64) -> Profile {
   chart = Frame.around(Sample.loaded_gun.readings(), air, Extent { width: 640.0, height: 600.0 })
   press = handle.point(air, chart)
-  var drag = Gesture.begin(:move, press, air, chart) else panic("the press is on a handle")
+  var drag = Gesture.begin(:move, press, handle_near(press, air, chart), air, chart)
+    else panic("the press is on a handle")
   drag.move_to(Point { x: press.x + dx, y: press.y + dy })
   drag.draft
 }

@@ -1,6 +1,7 @@
 // The things on the chart that can be dragged.
 import ./frame { Frame, Point }
 import ./profile { Curve, Profile }
+import ./roster { Roster }
 
 // A press this many pixels from a handle still takes it.
 const reach = 22.0
@@ -11,6 +12,15 @@ pub type Handle = dot(index: Size, curve: Curve) | grip(index: Size)
 pub fn Handle.index(self) -> Size {
   match self {
     :dot(index, _) | :grip(index) => index
+  }
+}
+
+// The same handle of the same level after the readings have changed, unless that level has gone.
+pub fn Handle.carried(self, from: Roster, to: Roster) -> Handle? {
+  index = try to.ids.find(from.ids[@index()])
+  match self {
+    :dot(_, curve) => :dot(index, curve)
+    :grip(_) => :grip(index)
   }
 }
 

@@ -11,8 +11,14 @@ pub fn handle_id(handle: Handle) -> HtmlName {
   }
 }
 
+// A handle stays with its level, and so does the focus.
+fn key_of(handle: Handle) -> Text {
+  id = state.roster.ids[handle.index()]
+  if handle is :dot(_, curve) { "{curve.name}-{id}" } else { "grip-{id}" }
+}
+
 pub view Handles(frame: Frame) {
-  for handle in handles_of(state.profile) key "{handle_id(handle)}" {
+  for handle in handles_of(state.profile) key key_of(handle) {
     <Slider handle={handle} profile={state.profile} frame={frame}/>
   }
 }

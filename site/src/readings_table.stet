@@ -5,9 +5,10 @@ import extra/data_table
 import widgets/toasts
 import ./field { Field }
 import ./profile { Curve, Height, Level, Temperature }
+import ./roster { LevelId }
 import ./state
 
-data Row { index: Size, level: Level }
+data Row { id: LevelId, index: Size, level: Level }
 Row is fields.Fields
 
 live columns = [
@@ -24,11 +25,15 @@ fn own_column(name: Str, label: Str) -> data_table.Column {
 
 // The highest level comes first, as on the chart.
 live rows = List
-  .filled_by(state.profile.levels.size, index => Row { index, level: state.profile.levels[index] })
+  .filled_by(state.profile.levels.size, index => Row {
+    id: state.roster.ids[index],
+    index,
+    level: state.profile.levels[index],
+  })
   .reversed()
 
 pub view ReadingsTable() {
-  live table = data_table.table(@rows, row => "{row.index}", @columns, is_paged: false)
+  live table = data_table.table(@rows, row => "{row.id}", @columns, is_paged: false)
 
   <data_table.Table
     table={@table}
@@ -51,9 +56,9 @@ pub view ReadingsTable() {
 
 view HeightField(row: Row) {
   fn enter(height: Height) {
-    state.adjust(it => {
-      it.move(row.index, height)
-      if it.levels[row.index].height != height {
+    state.adjust_level(row.id, (it, index) => {
+      it.move(index, height)
+      if it.levels[index].height != height {
         toasts.show("A level has to stay between its neighbors.")
       }
     })
@@ -72,9 +77,9 @@ view HeightField(row: Row) {
 
 view CurveField(row: Row, curve: Curve) {
   fn enter(degrees: Temperature) {
-    state.adjust(it => {
-      it.set(row.index, curve, degrees)
-      if it.levels[row.index].value(curve) != degrees {
+    state.adjust_level(row.id, (it, index) => {
+      it.set(index, curve, degrees)
+      if it.levels[index].value(curve) != degrees {
         toasts.show("The dew point can't be above the temperature.")
       }
     })
@@ -111,7 +116,7 @@ view RowButtons(row: Row) {
       class="icon ghost small"
       aria-label="Add a level above {place}"
       data-tip="Add a level above"
-      on.click={state.adjust(it => it.add_above(row.index))}
+      on.click={state.adjust_level(row.id, (it, index) => it.add_above(index))}
     >
       <Icon name={icons.plus}/>
     </button>
@@ -121,7 +126,7 @@ view RowButtons(row: Row) {
       class="icon ghost small"
       aria-label="Remove the level at {place}"
       data-tip="Remove this level"
-      on.click={state.adjust(it => it.remove(row.index))}
+      on.click={state.adjust_level(row.id, (it, index) => it.remove(index))}
     >
       <Icon name={icons.trash_2}/>
     </button>

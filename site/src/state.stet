@@ -9,6 +9,7 @@ import ./frame { Frame, Point }
 import ./gesture { Gesture, Tool }
 import ./handle { Handle }
 import ./profile { Curve, Degrees, Profile, Temperature, nearest_temperature, to_float }
+import ./roster { LevelId, Roster }
 
 data Drag { pointer_id: Int, gesture: Gesture }
 
@@ -20,7 +21,7 @@ live saved = storage.slot("desk", Desk(), on.outside_change: follow_other_tab())
 pub var history = History.new(max_steps: 200)
 pub var tool = Tool.move
 
-// The table's fields start over when this changes, since a row may now be another level.
+// The fields start over when this changes, since their typing was meant for other readings.
 pub var outside_changes = 0
 
 // A drag on the chart or of a slider is previewed as it goes, and only reaches the desk when it
@@ -35,10 +36,14 @@ pub live sounding = @desk.sounding
 live kept_readings = @sounding.afternoon().readings
 live draft: Change? = if @drag is some(drag) { :adjust(drag.gesture.draft) } else { @slider_draft }
 
+// Which of the desk's levels is which. It has to follow each change in turn.
+var kept_roster = Roster(@sounding)
+
 // The open day as it would be if she let go now.
 pub live preview = if @draft is some(draft) { draft.preview(@desk) } else { @sounding }
 pub live afternoon = @preview.afternoon()
 pub live profile = @afternoon.readings
+pub live roster = @kept_roster.following(@preview)
 pub live forecast = Forecast(@profile)
 
 // Trying a high leaves these readings as they are, so it doesn't repeat the search.
@@ -55,6 +60,7 @@ pub live framed_readings = if @draft is some(:set_high(_)) { @profile } else { @
 fn follow_other_tab() {
   drop_preview()
   @history.clear()
+  @kept_roster = @kept_roster.following(@sounding)
   @outside_changes += 1
 }
 
@@ -76,6 +82,7 @@ fn make(change: Change) {
   var edited = copy @desk
   change.apply(edit edited, edit @history)
   @saved.set(edited)
+  @kept_roster = @kept_roster.following(@sounding)
 }
 
 pub fn step_back() { make(:undo) }
@@ -88,6 +95,12 @@ pub fn adjust(make_change: fn(edit Profile)) {
   make(:adjust(adjusted))
 }
 
+// Gives `make_change` the level's present index. If the level has gone, this changes nothing.
+pub fn adjust_level(id: LevelId, make_change: fn(edit Profile, Size)) {
+  index = @kept_roster.ids.find(id) else return
+  adjust(it => make_change(edit it, index))
+}
+
 pub fn set_high(high: Degrees) { make(:set_high(high)) }
 
 pub fn open(day: Day) { make(:open(day)) }
@@ -98,23 +111,25 @@ pub fn restore() { make(:restore) }
 
 // A step is a tenth of a degree, or ten meters.
 pub fn nudge(handle: Handle, steps: Int) {
-  adjust(it => match handle {
-    :dot(index, curve) => it.set(
+  adjust_level(@roster.ids[handle.index()], (it, index) => match handle {
+    :dot(_, curve) => it.set(
       index,
       curve,
       nearest_temperature(to_float(it.levels[index].value(curve)) + F64(steps) / 10.0),
     )
-    :grip(index) => it.move(index, it.levels[index].height + steps * 10)
+    :grip(_) => it.move(index, it.levels[index].height + steps * 10)
   })
 }
 
 pub fn choose_tool(chosen: Tool) { @tool = chosen }
 
-pub fn begin_drag(pointer_id: Int, press: Point, frame: Frame) {
+// `pressed` is the handle under the pointer, among the levels that were `seen` as it went down.
+pub fn begin_drag(pointer_id: Int, press: Point, pressed: Handle?, seen: Roster, frame: Frame) {
   // A second finger leaves the first one's drag alone.
   if @drag is some(drag) and drag.pointer_id != pointer_id { return }
-  @drag =
-    Gesture.begin(@tool, press, @kept_readings, frame).map(gesture => Drag { pointer_id, gesture })
+  handle = if pressed is some(it) { it.carried(seen, @kept_roster) } else { none }
+  @drag = Gesture.begin(@tool, press, handle, @kept_readings, frame)
+    .map(gesture => Drag { pointer_id, gesture })
 }
 
 pub fn continue_drag(pointer_id: Int, pointer: Point) {
