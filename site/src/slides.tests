@@ -1,0 +1,52 @@
+// A finger slides without taking the focus, so a field may still have typing in it.
+import test_tabs { BrowserTab, open_blank_tab }
+import ./screen { figure, headline, mixed_depth, reading }
+
+with test_tabs
+
+fn open_phone() -> BrowserTab {
+  tab = open_blank_tab()
+  tab.add_touch_screen()
+  tab.resize(390, 800)
+  tab.visit("/")
+  tab
+}
+
+// Closes in on a high, as she would by watching it.
+fn slide_high_to(tab: BrowserTab, wanted: F64) {
+  box = tab.bounding_box("Afternoon high")
+  var left = 0.0, right = box.width
+  tab.finger_down("Afternoon high", 8.0, box.height / 2.0)
+  for _ in 0..12 {
+    middle = (left + right) / 2.0
+    tab.finger_move("Afternoon high", middle, box.height / 2.0)
+    high = tab.value("Afternoon high").to_float() else panic("a slider has a number")
+    if high == wanted { break }
+    if high < wanted { left = middle } else { right = middle }
+  }
+
+  tab.finger_up()
+}
+
+test "a temperature that's typed before the high is slid goes to its own level, and is mixed" {
+  tab = open_phone()
+  tab.tap("Level 5 temperature")
+  tab.type("Level 5 temperature", "8.0")
+  slide_high_to(tab, 35.0)
+  tab.tap("Release a bubble")
+  expect reading(tab, "Temperature at 3,000 m") == "8.0 °C"
+  expect reading(tab, "Temperature at 2,200 m") == "15.0 °C"
+  expect mixed_depth(tab) == "Mixed up to 1,851 m"
+  expect headline(tab) == "It stalls in clear air" and figure(tab, "lid") == "24 J/kg"
+}
+
+test "a high that's slid to replaces one that was typed before it" {
+  tab = open_phone()
+  tab.type("Afternoon high in °C", "34")
+  slide_high_to(tab, 38.0)
+  expect tab.value("Afternoon high in °C") == "38.0"
+  tab.tap("Release a bubble")
+  tab.reload()
+  expect tab.value("Afternoon high in °C") == "38.0" and mixed_depth(tab) == "Mixed up to 2,863 m"
+  expect headline(tab) == "It keeps climbing"
+}
