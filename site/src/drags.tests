@@ -4,7 +4,7 @@ import ./frame { Point }
 
 with test_tabs
 
-table Dragged | tool: Str          | control: Str             | dx: F64 | dy: F64 {
+pub table Dragged | tool: Str          | control: Str             | dx: F64 | dy: F64 {
   dot         | "Move dots"        | "Temperature at 3,000 m" | 40.0    | 0.0
   grip        | "Move dots"        | "Height of level 5"      | 0.0     | -30.0
   stroke      | "Draw temperature" | "Temperature at 3,000 m" | 40.0    | -60.0

@@ -132,8 +132,6 @@ test "whatever a typed high does to the levels, each control acts on the one tha
   (pointer, scene) = (each(Pointer.all), each(Scene.all))
   tab = open_for(pointer)
   for control in Control.all {
-    // A finger's drag doesn't end an entry, which is a fault of its own.
-    if pointer == :finger and control is :dot | :grip { continue }
     label = scene.set_up(tab, control)
     tab.type("Afternoon high in °C", "{scene.to}")
     if control is :dot | :grip {

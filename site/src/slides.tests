@@ -1,5 +1,6 @@
 // A finger slides without taking the focus, so a field may still have typing in it.
-import test_tabs { BrowserTab, open_blank_tab }
+import test_tabs { BrowserTab, css, open_blank_tab, open_tab }
+import ./drags { Dragged }
 import ./screen { figure, headline, mixed_depth, reading }
 
 with test_tabs
@@ -49,4 +50,46 @@ test "a high that's slid to replaces one that was typed before it" {
   tab.reload()
   expect tab.value("Afternoon high in °C") == "38.0" and mixed_depth(tab) == "Mixed up to 2,863 m"
   expect headline(tab) == "It keeps climbing"
+}
+
+table Entry    | field: Str             | text: Str {
+  high         | "Afternoon high in °C" | "34"
+  height       | "Level 5 height"       | "3100"
+  temperature  | "Level 5 temperature"  | "8"
+  dew_point    | "Level 0 dew point"    | "15"
+  not_a_number | "Level 5 temperature"  | "-"
+}
+
+// From the morning, she types and then slides. This returns what the field then shows, and what's
+// saved once she has left it and after each undo.
+fn ending(tab: BrowserTab, entry: Entry, dragged: Dragged, with_enter: Bool) -> List<Text?> {
+  tab.click(dragged.tool)
+  (main, corner, box) =
+    (css("main"), tab.bounding_box(css("main")), tab.bounding_box(dragged.control))
+  (x, y) = (box.x + box.width / 2.0 - corner.x, box.y + box.height / 2.0 - corner.y)
+  tab.type(entry.field, entry.text)
+  if with_enter { tab.press("enter") }
+  tab.finger_down(main, x, y)
+  tab.finger_move(main, x + dragged.dx, y + dragged.dy)
+  tab.finger_up()
+
+  var seen: List<Text?> = [tab.value("Afternoon high in °C")]
+  tab.click("Move dots")
+  while tab.is_enabled("Undo") {
+    seen.push(tab.stored(:local, "desk"))
+    tab.click("Undo")
+  }
+
+  seen
+}
+
+test "any slide by touch, after typing in any field, ends as if she had pressed Enter first" {
+  set_time_limit(180s)
+  dragged = each(Dragged.all)
+  tab = open_tab("/")
+  for entry in Entry.all {
+    expected = ending(tab, entry, dragged, true)
+    expect expected.size == if entry == :not_a_number { 2 } else { 3 }
+    expect ending(tab, entry, dragged, false) == expected
+  }
 }
