@@ -30,6 +30,7 @@ It's written in Stet, whose pages are experimental, and has only been tried in C
 
 - **A control stays with its level** as a high, an undo or another edit adds, removes or moves levels, and so does the focus. A mixed layer's added top is a new level for each high.
 - **A press acts on the level that she saw under it,** even if it also ends an entry that moves things. It does nothing if that level has gone, or if its button has moved from under her.
+- **Touching a slider, or starting a drag or a stroke, first ends any entry** as Enter would, by finger as by mouse. So the two are made in her order, and are two steps to undo. Scrolling from anywhere else leaves her typing alone.
 
 ### The afternoon
 

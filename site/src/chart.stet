@@ -1,4 +1,5 @@
 import page
+import ./field { finish_entry }
 import ./frame { Extent, Frame, Point }
 import ./handle { handle_near }
 import ./handles { Handles, handle_id }
@@ -22,14 +23,12 @@ task follow_picture {
 }
 
 fn take_hold(pointer_id: Int, press: Point) {
-  (roster, seen_frame) = @seen
-  state.begin_drag(
-    pointer_id,
-    press,
-    handle_near(press, roster.readings, seen_frame),
-    roster,
-    @frame,
-  )
+  (roster, seen_frame) = copy @seen
+  pressed = handle_near(press, roster.readings, seen_frame)
+
+  // A finger that only scrolls the page leaves her typing alone.
+  if pressed is not none or state.tool != :move { await finish_entry() }
+  state.begin_drag(pointer_id, press, pressed, roster, @frame)
 }
 
 fn point_of(pointer: PointerEvent) -> Point { Point { x: pointer.x, y: pointer.y } }
@@ -52,7 +51,7 @@ pub view Chart() {
   <div
     id="chart"
     class.drawing={state.tool != :move}
-    on.pointerdown={if event.button == 0 { take_hold(event.id, point_of(event)) }}
+    on.pointerdown={if event.button == 0 { await take_hold(event.id, point_of(event)) }}
     on.pointermove={state.continue_drag(event.id, point_of(event))}
     on.pointerup={let_go(event.id)}
     on.pointercancel={state.cancel_drag(event.id)}

@@ -5,12 +5,12 @@ import ./frame { Point }
 with test_tabs
 
 pub table Dragged | tool: Str          | control: Str             | dx: F64 | dy: F64 {
-  dot         | "Move dots"        | "Temperature at 3,000 m" | 40.0    | 0.0
-  grip        | "Move dots"        | "Height of level 5"      | 0.0     | -30.0
-  stroke      | "Draw temperature" | "Temperature at 3,000 m" | 40.0    | -60.0
-  warmth      | "Move dots"        | "Surface temperature"    | 40.0    | 0.0
-  high        | "Move dots"        | "Afternoon high"         | 40.0    | 0.0
-  moisture    | "Move dots"        | "Surface dew point"      | -40.0   | 0.0
+  dot             | "Move dots"        | "Temperature at 3,000 m" | 40.0    | 0.0
+  grip            | "Move dots"        | "Height of level 5"      | 0.0     | -30.0
+  stroke          | "Draw temperature" | "Temperature at 3,000 m" | 40.0    | -60.0
+  warmth          | "Move dots"        | "Surface temperature"    | 40.0    | 0.0
+  high            | "Move dots"        | "Afternoon high"         | 40.0    | 0.0
+  moisture        | "Move dots"        | "Surface dew point"      | -40.0   | 0.0
 }
 
 table Ending      | is_touch: Bool | is_kept: Bool {

@@ -1,4 +1,5 @@
 // The two ways to give a number: by typing it, and by sliding to it.
+import browser
 import ./keys
 import ./profile { Temperature, nearest_temperature, to_float }
 import ./state
@@ -22,6 +23,14 @@ pub view Field(reading: Str, ...input) {
   />
 }
 
+// A mouse's press ends an entry by taking the focus, but a finger's slide doesn't. So a slide or a
+// drag awaits this first, or the entry would be made after it. No input comes during the wait.
+pub fn finish_entry() {
+  field = document.query_selector("input:focus:not([type=range])") else return
+  field.blur()
+  await next_draw()
+}
+
 // `on.slide` should start a preview, which is kept when the slider is let go.
 pub view Slider(label: Str, min: F64, max: F64, degrees: Temperature, on.slide: Temperature) {
   <input
@@ -31,7 +40,10 @@ pub view Slider(label: Str, min: F64, max: F64, degrees: Temperature, on.slide: 
     max={max}
     step="0.1"
     value={to_float(degrees)}
-    on.pointerdown={if event.button == 0 { state.hold_slider() }}
+    on.pointerdown={if event.button == 0 {
+      await finish_entry()
+      state.hold_slider()
+    }}
     on.pointerup={state.release_slider()}
     on.pointercancel={state.cancel_slide()}
     on.input={on.slide(nearest_temperature(value))}

@@ -70,7 +70,9 @@ fn ending(tab: BrowserTab, entry: Entry, dragged: Dragged, with_enter: Bool) -> 
   tab.type(entry.field, entry.text)
   if with_enter { tab.press("enter") }
   tab.finger_down(main, x, y)
-  tab.finger_move(main, x + dragged.dx, y + dragged.dy)
+
+  // The chart is tall here, so a stroke has to go twice as far to reach the next level.
+  tab.finger_move(main, x + 2.0 * dragged.dx, y + 2.0 * dragged.dy)
   tab.finger_up()
 
   var seen: List<Text?> = [tab.value("Afternoon high in °C")]
@@ -87,9 +89,21 @@ test "any slide by touch, after typing in any field, ends as if she had pressed 
   set_time_limit(180s)
   dragged = each(Dragged.all)
   tab = open_tab("/")
+
+  // The whole page is in sight, so that typing doesn't scroll a slider away.
+  tab.resize(1280, 2000)
   for entry in Entry.all {
     expected = ending(tab, entry, dragged, true)
     expect expected.size == if entry == :not_a_number { 2 } else { 3 }
     expect ending(tab, entry, dragged, false) == expected
   }
+}
+
+test "a finger that scrolls from an empty part of the chart leaves her typing alone" {
+  tab = open_phone()
+  tab.type("Afternoon high in °C", "3")
+  tab.finger_down(css("#chart"), 20.0, 200.0)
+  tab.finger_move(css("#chart"), 20.0, 100.0)
+  tab.finger_up()
+  expect tab.is_focused("Afternoon high in °C") and tab.value("Afternoon high in °C") == "3"
 }
