@@ -231,3 +231,84 @@ test "the high to break through follows a dot that's still held" {
   hold_and_move(tab, 0, 26.5, 35.0)
   expect high_figure(tab) == "35.0 °C: No warming needed"
 }
+
+// Warmth that's too slight to measure.
+
+fn top_in_meters(tab: BrowserTab) -> Int {
+  figure(tab, "cloud_top").replace(",", "").replace(" m", "").to_int() else panic("it has no top")
+}
+
+test "the top of Winter fog holds steady as the high rises by tenths" {
+  tab = open_tab("/")
+  tab.type("Sounding", "Winter fog")
+  for high in ["-1.9", "-1.8", "-1.7", "-1.6", "-1.5", "-1.4", "-1.3", "-1.2"] {
+    enter_high(tab, high)
+    expect 340 <= top_in_meters(tab) <= 390
+    expect figure(tab, "rising_energy") == "0 J/kg" and figure(tab, "lid") == "–"
+  }
+
+  enter_high(tab, "30.0")
+  expect figure(tab, "cloud_base") == "5,000 m" and 5700 <= top_in_meters(tab) <= 5850
+}
+
+test "a slight warm layer is shaded, but has no lid and doesn't end the cloud" {
+  tab = open_tab("/")
+  import_readings(
+    tab,
+    "2406,19.7,17.3\n2580,18.7,14.6\n2943,15.8,6.9\n3470,16.9,6.7\n4550,24.4,5.6",
+  )
+  expect figure(tab, "cloud_base") == "310 m" and (top_in_meters(tab) - 710).abs() <= 20
+  expect figure(tab, "rising_energy") == "0 J/kg" and figure(tab, "lid") == "–"
+  expect note(tab, "cloud_top") == "Where the bubble settles"
+  expect tab.count(css(".shade-warm_in_cloud")) == 1
+}
+
+const long_coast = """
+  959,19.2,19.2
+  1539,21.0,3.3
+  1647,21.7,11.6
+  1725,21.0,14.5
+  2292,17.6,8.5
+  2888,13.1,-0.9
+  3203,10.1,-6.7
+  3393,8.8,7.3
+  3689,7.0,-8.7
+  3897,5.3,2.4
+  4087,4.8,-3.2
+  5484,-3.0,-16.3
+  6342,-7.8,-16.4
+  7797,-17.1,-25.5
+  8927,-24.0,-38.4
+  9366,-26.7,-35.9
+  11206,-36.0,-42.7
+  12883,-34.7,-54.0
+  13514,-35.4,-51.1
+  14128,-34.6,-40.0
+  16123,-32.5,-47.6
+  17387,-33.3,-46.8
+  """
+
+test "a cloud that only coasts for 3 km stalls, and isn't the high to break through" {
+  tab = open_tab("/")
+  import_readings(tab, long_coast)
+  enter_high(tab, "38.2")
+  expect tab.texts(css(".verdict *")) == [
+    "It makes a cloud, then stalls",
+    "The bubble saturates at 3,850 m, but warmer air stops it at 6,900 m.",
+  ]
+  expect figure(tab, "high").replace(" °C", "").to_float() is some(high) and high > 40.0
+}
+
+// Loaded gun's and High desert's are at the top of this file.
+test "the other samples' mornings have these figures" {
+  tab = open_tab("/")
+  for (day, figures) in [
+    ("Fair weather", "1,130 m | 2,080 m | 38 J/kg | 0 J/kg | 32.6 °C | 46.0 °C"),
+    ("Tropical coast", "700 m | 14,550 m | 2,543 J/kg | 8 J/kg | 29.3 °C | 29.5 °C"),
+    ("Winter fog", "0 m | 340 m | 0 J/kg | – | 30.3 °C | 51.5 °C"),
+    ("Early burst", "1,140 m | Unknown | At least 811 J/kg | 7 J/kg | 27.8 °C | 28.0 °C"),
+  ] {
+    tab.type("Sounding", day)
+    expect tab.texts(css("dd.value")).join(" | ") == figures
+  }
+}
