@@ -27,12 +27,19 @@ pub fn Fate.height(self) -> Height {
 // The bubble spends energy wherever it's colder than its surroundings, and stops when it has none.
 // It gains energy only inside its cloud, since a dry thermal soon loses any spare warmth by mixing.
 pub fn fate_of(profile: Profile) -> Fate {
-  // A cloud is upright and within the readings, and it towers just when it's 3 km deep.
+  // A cloud is upright and within the readings.
   claim match result {
     :stalls(height) => height <= profile.highest().height
-    :cloud(base, top) => base <= top < base + 3000 and top <= profile.highest().height
+    :cloud(base, top) => base <= top <= profile.highest().height
     :towers(base, top) => base + 3000 <= top <= profile.highest().height
     :escapes(_, height) => height == profile.highest().height
+  }
+
+  // A cloud ends where it was last warm, if it ever was, and towers just when that's 3 km up it.
+  spec warm_top = last_warm(profile, Parcel.at_surface(profile), 12.5, 0.0)
+  claim if result is :towers(_, top) { warm_top == top }
+  claim if result is :cloud(base, top) and warm_top is some(warm) {
+    top == warm and top < base + 3000
   }
 
   // A bubble only stalls if it runs out of energy, and only leaves the readings if it doesn't.
@@ -80,6 +87,24 @@ spec fn runs_out(profile: Profile, parcel: Parcel, energy: F64) -> Bool {
   gain = parcel.energy_to(higher)
   left = if parcel.is_saturated or gain < 0.0 { energy + gain } else { energy }
   energy + gain <= 0.0 or runs_out(profile, higher, left)
+}
+
+// The top of the last warm layer of cloud that has at least 1 J/kg, in the rest of a bubble's
+// climb. `gathered` is what it has so far from the layer that it's in.
+spec fn last_warm(profile: Profile, parcel: Parcel, energy: F64, gathered: F64) -> Height? {
+  decreases max_height - parcel.height
+
+  if parcel.height >= profile.highest().height { return none }
+  higher = parcel.next(profile)
+  gain = parcel.energy_to(higher)
+  if energy + gain <= 0.0 { return none }
+  if not (parcel.is_saturated and gain > 0.0) {
+    left = if parcel.is_saturated or gain < 0.0 { energy + gain } else { energy }
+    return last_warm(profile, higher, left, 0.0)
+  }
+
+  later = last_warm(profile, higher, energy + gain, gathered + gain)
+  if later is none and gathered + gain >= 1.0 { higher.height } else { later }
 }
 
 // A cloud that overshoots sinks back, so `top` is where it was last buoyant, if it ever was.

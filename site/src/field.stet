@@ -40,10 +40,12 @@ pub view Slider(label: Str, min: F64, max: F64, degrees: Temperature, on.slide: 
     max={max}
     step="0.1"
     value={to_float(degrees)}
-    on.pointerdown={if event.button == 0 {
-      await finish_entry()
-      state.hold_slider()
-    }}
+    on.pointerdown={
+      if event.button == 0 {
+        await finish_entry()
+        state.hold_slider()
+      }
+    }
     on.pointerup={state.release_slider()}
     on.pointercancel={state.cancel_slide()}
     on.input={on.slide(nearest_temperature(value))}

@@ -80,6 +80,12 @@ fn cloud_top(fate: Fate, at_highest_reading: Parcel) -> CloudTop {
 
 // The top of the highest warm layer, if that's above where the bubble settles.
 pub fn Forecast.unreached_top(self) -> Height? {
+  claim if result is some(top) {
+    any layer in @layers {
+      layer.kind == :warm_in_cloud and layer.energy >= 1.0 and layer.top() == top
+    }
+  }
+
   highest = try @layers.last_where(layer => layer.kind == :warm_in_cloud)
   if highest.top() > @fate.height() { highest.top() } else { none }
 }

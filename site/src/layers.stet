@@ -41,6 +41,9 @@ pub fn rising_energy(layers: [Layer]) -> F64 {
 // The convective inhibition, or CIN, which is what it costs to reach the layer that has the most
 // rising energy. Returns none if no layer has any.
 pub fn lid_energy(layers: [Layer]) -> F64? {
+  claim (result is not none)
+    == any layer in layers { layer.kind == :warm_in_cloud and layer.energy >= 1.0 }
+
   richest = try layers.filter(layer => layer.kind == :warm_in_cloud).max_by(layer => layer.energy)
   layers.sum(layer => if layer.kind == :cold and layer.top() < richest.top() {
     -layer.energy

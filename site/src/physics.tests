@@ -170,6 +170,32 @@ test "the invented days have every outcome, and often several updrafts" {
   expect days.count(air => updrafts(climb(air, cloud_base(air)), 0.0).size >= 2) >= 10
 }
 
+// A mixed layer is nearly as warm as the bubble, so its cloud often begins with slight warmth.
+fn expect_same_cloud(unmixed: Profile, tenths: Int) {
+  ground = unmixed.surface().temperature.units
+  air = mix(unmixed, Temperature.units(min(ground + tenths, warmest_high(unmixed).units))).readings
+  forecast = Forecast(air)
+  expect_same_energies(forecast, climb(air, forecast.cloud_base), 0.005)
+  expect_same_fate(forecast, air, 0.005)
+
+  // These need no model. Nothing is said to tower, to be held down or to reach higher on 0 J/kg.
+  if forecast.rising_energy < 1.0 {
+    expect forecast.fate is not :towers(_, _)
+    expect forecast.lid_energy is none and forecast.unreached_top() is none
+  }
+}
+
+test "the samples' afternoons have the slow model's clouds" {
+  set_time_limit(120s)
+  unmixed = each(Sample.all).readings()
+  for tenths in 1..=20 { expect_same_cloud(unmixed, tenths * tenths) }
+}
+
+test "so do an invented day's" (seed: u32, tenths: u8) {
+  set_time_limit(120s)
+  expect_same_cloud(invented_day(seed), tenths)
+}
+
 // The model's bubble has to break through at the reported high, and to stall at each cooler one.
 // mixing.tests checks the mixed readings themselves.
 fn expect_same_high(unmixed: Profile) {

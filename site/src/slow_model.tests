@@ -80,8 +80,9 @@ fn gain(lower: Bubble, higher: Bubble, nudge: F64) -> F64 {
 
 // A stretch of warm cloud. `core` is the height at which it lifts the most, and `strongest` is that
 // lift.
-pub data Updraft { energy: F64 = 0.0, core: Int = 0, strongest: F64 = 0.0 }
+pub data Updraft { energy: F64 = 0.0, top: Int = 0, core: Int = 0, strongest: F64 = 0.0 }
 
+// Those with less than 1 J/kg are slight, and are left out.
 pub fn updrafts(path: [Bubble], nudge: F64) -> List<Updraft> {
   var found = List<Updraft>(), was_rising = false
   for height in 1..path.size {
@@ -93,12 +94,13 @@ pub fn updrafts(path: [Bubble], nudge: F64) -> List<Updraft> {
 
     edit updraft = found[found.size - 1]
     updraft.energy += gained
+    updraft.top = height
     if gained > updraft.strongest {
       updraft = Updraft { ..updraft, core: height, strongest: gained }
     }
   }
 
-  found
+  found.filter(updraft => updraft.energy >= 1.0)
 }
 
 // What all the cold air below a height costs.
@@ -117,15 +119,16 @@ pub data Flight { base: Int?, last_warm: Int?, end: Int, has_energy_left: Bool, 
 
 pub fn fly(profile: Profile, base: Int?, nudge: F64) -> Flight {
   var bubble = Bubble(profile, base), energy = 5.0 * 5.0 / 2.0
-  var last_warm: Int? = none
+  var path: List<Bubble> = [bubble]
   while energy > 0.0 and bubble.height < ceiling(profile) {
     lower = bubble
     bubble.rise_a_meter(profile)
     gained = gain(lower, bubble, nudge)
     energy += if lower.is_cloudy() { gained } else { min(gained, 0.0) }
-    if lower.is_cloudy() and gained > 0.0 { last_warm = bubble.height }
+    path.push(bubble)
   }
 
+  last_warm = updrafts(path, nudge).last()?.top
   ends_warm = bubble.temperature + nudge > bubble.air
   Flight { base, last_warm, end: bubble.height, has_energy_left: energy > 0.0, ends_warm }
 }
@@ -133,12 +136,12 @@ pub fn fly(profile: Profile, base: Int?, nudge: F64) -> Flight {
 pub type Outcome = stalls | cloud | towers | escapes
 
 pub fn Flight.outcome(self) -> Outcome {
+  was_deep = @base is some(bottom) and @last_warm is some(top) and top - bottom >= 3000
   if @has_energy_left {
-    was_deep = @base is some(bottom) and @last_warm is some(top) and top - bottom >= 3000
     return if was_deep and not @ends_warm { :towers } else { :escapes }
   }
 
   base = @base else return :stalls
   if @end <= base { return :stalls }
-  if (@last_warm else @end) - base >= 3000 { :towers } else { :cloud }
+  if was_deep { :towers } else { :cloud }
 }
