@@ -19,8 +19,11 @@ It's written in Stet, whose pages are experimental, and has only been tried in C
 ## The rules
 
 - **A bubble starts with 12.5 J/kg,** which is 5 m/s. It spends that where it's cold, and gains more only where it's a warm cloud.
-- **It has broken through** if its cloud is 3 km deep, or if it gets to the highest reading with energy left, however low that is. If it's no longer buoyant there, and its cloud was at least 3 km deep where it was last warm, that height is its top. Any other bubble that gets there has an unknown top.
-- **The top is unknown whenever the parcel is buoyant at the highest reading,** even over a lid. The verdict still says where the bubble stalls, and the sky draws its cloud that far, under a question mark.
+- **A warm layer of cloud with less than 1 J/kg is slight.** It's still shaded, and the bubble still gains its energy. But it counts for nothing in the rising energy, the lid, where the bubble was last warm, or how far it would reach past the lid.
+- **A cloud that settles ends where the bubble was last warm.** If it never was, it ends where its energy runs out. A top can still jump where a layer passes 1 J/kg, or where the bubble just clears a lid.
+- **A cloud towers only if the bubble was last warm at least 3 km above its base.** One that just coasts that far makes a cloud, then stalls.
+- **A bubble has broken through** if its cloud towers, or if it gets to the highest reading with energy left, however low that is. If it's no longer buoyant there, and its cloud towers, its top is where it was last warm. Any other bubble that gets there has an unknown top.
+- **The top is unknown whenever the parcel is buoyant at the highest reading,** however slightly, and even over a lid. The verdict still says where the bubble stalls, and the sky draws its cloud that far, under a question mark.
 - **The lid's strength** is all the cold air below the warm layer that has the most rising energy. So Fair weather's is 0 J/kg, though its cloud is capped.
 - **Moisture aloft only affects the bubble through an afternoon's mixing,** which changes the ground's dew point. The parcel itself never mixes, and there's no virtual temperature correction, so the shading is exactly the gap between two curves. Tools that make that correction usually report somewhat more energy.
 - **A heading is a line with no digits above an import's first reading.** It's refused if one of its words is ft, feet, km, F, degF or Fahrenheit, or else NaN, and is otherwise skipped. A word is a whole run of the letters a to z, in either case. Other names for units, such as kft or TempF, aren't noticed, and "Fécamp" is refused for its F.
@@ -76,10 +79,12 @@ These are in profile.stet, sounding.stet, desk.stet and change.stet, and the las
 
 ### Proved of the forecast
 
-These are in forecast.stet, fate.stet, breakthrough.stet and wording.stet.
+These are in forecast.stet, fate.stet, layers.stet, breakthrough.stet and wording.stet.
 
 - **If the parcel is warmer than the highest reading when it's lifted there, the cloud top reads "Unknown",** and its note gives no height. If a lid stops a deep cloud lower down, the verdict says only where the bubble stops.
 - **Otherwise, a cloud that settles has its top reported.** Before it's rounded, that's never above the highest reading.
+- **A cloud that settles ends at the top of the last warm layer with at least 1 J/kg that the bubble got through, if there's one.** It towers only if there is, and just when that's at least 3 km above its base. That one with no such layer ends where its energy runs out is only tested.
+- **A lid is given just when a warm layer of cloud has at least 1 J/kg,** and any height that it would reach past the lid is the top of such a layer. Splitting the path into layers, and leaving the slight ones out of the rising energy, are only tested.
 - **The rising energy begins "At least" just when the cloud top reads "Unknown",** even if it's 0.
 - **The verdict's headline never says that a bubble stalls unless it runs out of energy within the readings.** One that runs out is never taken to climb out of them. Whether a bubble that gets to the highest reading cold is given a top is only tested.
 - **The surface warmth is called reached just when the bubble breaks through.** It then breaks through at every tenth of a degree from that warmth up to the present temperature. The warmth is never below the dew point, and unless it's at the dew point, a tenth less stalls.
@@ -105,7 +110,7 @@ Saved work is checked at run time, as it's read. If a profile breaks a rule, a h
 ### Only tested
 
 - **The physics,** including the rising energy and the lid's strength. Nothing has been compared with real weather, or with an operational tool.
-  - Every figure is compared with a slow model that solves the same equations a meter at a time, on the samples and on generated days (physics.tests). The cloud base agrees to 1 m. The rest have to match a bubble within 0.005° of the model's, which is about 0.1% of a storm's rising energy. More is allowed where the air changes by several degrees in 100 m, since the page's steps are less exact there.
+  - Every figure is compared with a slow model that solves the same equations a meter at a time, on the samples and on generated days (physics.tests). The cloud and the energies are compared on their mixed afternoons too. The cloud base agrees to 1 m. The rest have to match a bubble within 0.005° of the model's, which is about 0.1% of a storm's rising energy. More is allowed where the air changes by several degrees in 100 m, since the page's steps are less exact there.
   - Thirteen days are compared with reference/forecast.py, which uses other equations (forecast.tests). They agree to 1% in height and 0.3° in warmth. The page's rising energy is lower, by up to 4% on the samples and 5% on the rest, mostly because it uses the textbook rate for saturated air.
   - The parcel is also checked against textbook rates and Bolton's equivalent potential temperature.
 - **The mixing's arithmetic.** It's compared with a slow model that tries each meter, on the samples and on generated readings (mixing.tests). The top and the temperatures agree exactly, and a dew point is within 0.07° of the model's unrounded one. The high to break through is checked against the slow model of the bubble (physics.tests).

@@ -9,7 +9,7 @@ import math
 import re
 from itertools import groupby
 
-G, R, CP, L, PUSH, DEEP = 9.80665, 287.04, 1005.7, 2.501e6, 12.5, 3000
+G, R, CP, L, PUSH, DEEP, SLIGHT = 9.80665, 287.04, 1005.7, 2.501e6, 12.5, 3000, 1.0
 
 
 def capacity(kelvin, pressure):
@@ -39,11 +39,12 @@ def climb(elevation, rows):
 
 
 def fate(elevation, rows):
-    energy, base, top = PUSH, None, None
+    energy, base, top, warmth = PUSH, None, None, 0
     for height, buoyancy, is_cloudy in climb(elevation, rows):
         if is_cloudy:
             base = base or height
-            top = height if buoyancy > 0 else top
+            warmth = warmth + buoyancy if buoyancy > 0 else 0
+            top = height if warmth >= SLIGHT else top
         energy += buoyancy if is_cloudy else min(buoyancy, 0)
         if energy <= 0:
             break
@@ -52,7 +53,8 @@ def fate(elevation, rows):
             return "escapes", height
     if not base:
         return "stalls", height
-    top = top or height
+    if not top:
+        return "cloud", height
     return "towers" if top - base >= DEEP else "cloud", top
 
 
@@ -65,6 +67,7 @@ def describe(elevation, rows):
     base = next(height for height, _, is_cloudy in path if is_cloudy)
     stretches = [list(run) for is_rising, run in groupby(path, lambda at: at[2] and at[1] > 0) if is_rising]
     rising = [(sum(buoyancy for _, buoyancy, _ in run), run[0][0]) for run in stretches]
+    rising = [(energy, bottom) for energy, bottom in rising if energy >= SLIGHT]
     richest = max(rising)[1] if rising else 0
     lid = -sum(min(buoyancy, 0) for _, buoyancy, _ in path[:richest])
     return f"base {base}, energy {sum(energy for energy, _ in rising):.0f}, lid {lid:.0f}, {fate(elevation, rows)}"

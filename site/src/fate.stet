@@ -1,11 +1,12 @@
 // How far a bubble of surface air gets by itself.
+import ./layers { least_warmth }
 import ./parcel { Parcel }
 import ./profile { Height, Profile, max_height }
 
 // A bubble leaves the ground at 5 m/s, which is this many joules per kilogram.
 pub const starting_energy = 12.5
 
-// A cloud that's at least this many meters deep has broken through.
+// A cloud that's warm this many meters above its base has broken through.
 pub const towering_depth = 3000
 
 pub type Fate =
@@ -51,27 +52,30 @@ pub fn fate_of(profile: Profile) -> Fate {
   var energy = starting_energy
   var base: Height? = if parcel.is_saturated { 0 } else { none }
   var balance: Height? = none
+  var layer_warmth = 0.0
 
   while parcel.height < profile.highest().height {
     invariant if base is some(bottom) { bottom <= parcel.height }
     invariant if balance is some(top) { base is some(bottom) and bottom <= top <= parcel.height }
     invariant is_spent == runs_out(profile, parcel, energy)
+    invariant warm_top == (last_warm(profile, parcel, energy, layer_warmth) else balance)
 
     higher = parcel.next(profile)
     gain = parcel.energy_to(higher)
     if energy + gain <= 0.0 {
-      return settle(base, balance else stall_height(parcel, higher, energy))
+      return settle(base, balance, stall_height(parcel, higher, energy))
     }
 
     if parcel.is_saturated or gain < 0.0 { energy += gain }
-    if parcel.is_saturated and gain > 0.0 { balance = higher.height }
+    layer_warmth = if parcel.is_saturated and gain > 0.0 { layer_warmth + gain } else { 0.0 }
+    if layer_warmth >= least_warmth { balance = higher.height }
     parcel = higher
     if parcel.is_saturated and base is none { base = parcel.height }
   }
 
   // It has energy left, so it's through. Only a cloud that's already deep is taken to sink back.
-  if balance is some(top) and not parcel.is_buoyant() {
-    settled = settle(base, top)
+  if not parcel.is_buoyant() {
+    settled = settle(base, balance, parcel.height)
     if settled is :towers(_, _) { return settled }
   }
 
@@ -107,9 +111,10 @@ spec fn last_warm(profile: Profile, parcel: Parcel, energy: F64, gathered: F64) 
   if later is none and gathered + gain >= 1.0 { higher.height } else { later }
 }
 
-// A cloud that overshoots sinks back, so `top` is where it was last buoyant, if it ever was.
-fn settle(base: Height?, top: Height) -> Fate {
-  bottom = base else return :stalls(top)
+// A cloud that overshoots sinks back, to where it was last warm. One that never was stays at `end`.
+fn settle(base: Height?, balance: Height?, end: Height) -> Fate {
+  bottom = base else return :stalls(end)
+  top = balance else return :cloud(bottom, end)
   if top - bottom >= towering_depth { :towers(bottom, top) } else { :cloud(bottom, top) }
 }
 

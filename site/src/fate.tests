@@ -14,7 +14,7 @@ test "a cloud that's never buoyant ends where its energy runs out" {
   expect fate_of(Sample.winter_fog.readings()) is :cloud(0, top) and is_about(top, 340)
 }
 
-test "a shallow cloud ends where it was last buoyant" {
+test "a shallow cloud ends where it was last warm" {
   (sample, low, high) = each((Sample.loaded_gun, 824, 1292), (Sample.fair_weather, 1130, 2080))
   fate = fate_of(sample.readings())
   expect fate is :cloud(base, top) and is_about(base, low) and is_about(top, high)
@@ -45,8 +45,9 @@ test "warmth below the cloud base doesn't carry a bubble through a lid" {
   expect fate_of(lidded) is :stalls(height) and 1100 < height < 1300
 }
 
-expect settle(1000, 3999) is :cloud(_, _)
-expect settle(1000, 4000) is :towers(_, _)
+expect settle(1000, 3999, 5000) == :cloud(1000, 3999)
+expect settle(1000, 4000, 5000) == :towers(1000, 4000)
+expect settle(1000, none, 5000) == :cloud(1000, 5000)
 
 test "a cloud is upright and within the readings" (first: Row, second: Row, others: List<Row>) {
   air = mended_profile(first, second, others)

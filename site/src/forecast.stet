@@ -78,7 +78,7 @@ fn cloud_top(fate: Fate, at_highest_reading: Parcel) -> CloudTop {
   }
 }
 
-// The top of the highest warm layer, if that's above where the bubble settles.
+// The top of the highest layer with rising energy, if that's above where the bubble settles.
 pub fn Forecast.unreached_top(self) -> Height? {
   claim if result is some(top) {
     any layer in @layers {
@@ -86,7 +86,7 @@ pub fn Forecast.unreached_top(self) -> Height? {
     }
   }
 
-  highest = try @layers.last_where(layer => layer.kind == :warm_in_cloud)
+  highest = try @layers.last_where(layer => layer.has_rising_energy())
   if highest.top() > @fate.height() { highest.top() } else { none }
 }
 

@@ -144,3 +144,9 @@ test "the layers cover the path, and the bubble's base is the parcel's" (
     expect path.first_where(parcel => parcel.is_saturated)?.height == base
   }
 }
+
+test "the top is unknown however slight the warmth at the highest reading" {
+  forecast = Forecast(profile_of([(0, 10.0, 10.0), (100, 9.4, 9.4)]))
+  expect forecast.is_buoyant_at_top() and forecast.cloud_top == :unknown
+  expect forecast.rising_energy == 0.0 and forecast.lid_energy is none
+}

@@ -1,4 +1,5 @@
 import ./fate { starting_energy, towering_depth }
+import ./layers { least_warmth }
 
 pub view Guide() {
   <section class="guide" aria-labelledby="guide-title">
@@ -16,10 +17,22 @@ pub view Guide() {
     <p>
       <strong>"Orange lifts it, and blue holds it down. "</strong>
       "It leaves the ground with {starting_energy} J/kg, spends that where it's colder than the air, "
-      "and earns more where it's a warm cloud. It has broken through if its cloud is "
-      "{towering_depth / 1000} km deep, or if it gets to the highest reading with energy left. "
-      "If it does get there, its top is unknown, unless it's no longer warm and its cloud was "
-      "already that deep. Then the top is where it was last warm."
+      "and earns more where it's a warm cloud. A cloud that settles ends where the bubble was last "
+      "warm, or where its energy runs out if it never was."
+    </p>
+    <p>
+      <strong>"Breaking through. "</strong>
+      "A cloud towers if the bubble was last warm at least {towering_depth / 1000} km above its base. "
+      "One that just coasts that far makes a cloud, then stalls. A bubble is also through if it "
+      "gets to the highest reading with energy left. Its top is then unknown, unless it's no longer "
+      "warmer than the air and its cloud already towers."
+    </p>
+    <p>
+      <strong>"Slight warmth doesn't count. "</strong>
+      "A warm layer of cloud with less than {least_warmth} J/kg is still shaded, and the bubble still "
+      "gains its energy. But it counts for nothing in the rising energy, the lid, where the bubble "
+      "was last warm, or how far it would reach past the lid. A top can still jump where a layer "
+      "passes {least_warmth} J/kg, or where the bubble just clears a lid."
     </p>
     <p>
       <strong>"It never mixes with the air around it. "</strong>

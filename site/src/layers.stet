@@ -2,12 +2,18 @@
 import ./parcel { Parcel }
 import ./profile { Height }
 
+// A warm layer of cloud with less energy than this is slight. It's shaded and the bubble gains it,
+// but a reading couldn't show it, so no figure hangs on it.
+pub const least_warmth = 1.0
+
 pub type Kind = warm_and_dry | warm_in_cloud | cold
 
 // `energy` is in joules per kilogram, and is negative in a cold layer.
 pub data Layer { kind: Kind, path: List<Parcel>, energy: F64 }
 
 pub fn Layer.top(self) -> Height { @path[@path.size - 1].height }
+
+pub fn Layer.has_rising_energy(self) -> Bool { @kind == :warm_in_cloud and @energy >= least_warmth }
 
 pub fn layers_of(path: [Parcel]) -> List<Layer> {
   claim every layer in result { layer.path.size >= 2 }
@@ -35,7 +41,7 @@ table kind_of(is_warm: Bool, is_saturated: Bool) -> Kind {
 
 // The convective available potential energy, or CAPE.
 pub fn rising_energy(layers: [Layer]) -> F64 {
-  layers.sum(layer => if layer.kind == :warm_in_cloud { layer.energy } else { 0.0 })
+  layers.sum(layer => if layer.has_rising_energy() { layer.energy } else { 0.0 })
 }
 
 // The convective inhibition, or CIN, which is what it costs to reach the layer that has the most
@@ -44,7 +50,7 @@ pub fn lid_energy(layers: [Layer]) -> F64? {
   claim (result is not none)
     == any layer in layers { layer.kind == :warm_in_cloud and layer.energy >= 1.0 }
 
-  richest = try layers.filter(layer => layer.kind == :warm_in_cloud).max_by(layer => layer.energy)
+  richest = try layers.filter(layer => layer.has_rising_energy()).max_by(layer => layer.energy)
   layers.sum(layer => if layer.kind == :cold and layer.top() < richest.top() {
     -layer.energy
   } else {

@@ -35,3 +35,10 @@ test "with no warm cloud there's no lid to report" {
   expect_energies(layers_from([0.0, each(0.0, -3.0)], 0), 0.0, none)
   expect_energies(layers_from([0.0, -1.0, 0.0, 3.0], 4), 0.0, none)
 }
+
+test "each layer under 1 J/kg counts for nothing, even if together they have more" {
+  slight = [0.0, -1.0, 0.0, 0.24, 0.0, -2.0, 0.0, 0.24, 0.0]
+  expect layers_from(slight, 0).count(layer => layer.kind == :warm_in_cloud) == 2
+  expect_energies(layers_from(slight, 0), 0.0, none)
+  expect_energies(layers_from(slight + [-1.0, 0.0, 0.26, 0.0], 0), 1.04, 16.0)
+}
