@@ -107,3 +107,10 @@ test "what's written reads back exactly" (
   written = Profile.from_levels(elevation, levels) else panic("valid")
   expect parse_readings(write_readings(written)) == written
 }
+
+test "a whole height may be written with decimals" {
+  expect write_readings(parse_readings("350.0,24.5,17.0\n900.00,20.0,15.0")).lines()[1..]
+    == ["350,24.5,17.0", "900,20.0,15.0"]
+  expect complaint_about("350.0,24.5,17.0\n900.5,20.0,15.0")
+    == (2, "A height has to be in whole meters, and within 40 km of the ground.")
+}
