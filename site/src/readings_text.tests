@@ -114,3 +114,39 @@ test "a whole height may be written with decimals" {
   expect complaint_about("350.0,24.5,17.0\n900.5,20.0,15.0")
     == (2, "A height has to be in whole meters, and within 40 km of the ground.")
 }
+
+// Each height gets its own number of zeros, and then one of them gets another digit among its own.
+test "a height is read exactly if its decimals are all zeros, and is otherwise refused" (
+  elevation: Elevation,
+  first: Row,
+  second: Row,
+  others: List<Row>,
+  zeros: u8,
+  chosen: u8,
+  digit: u8,
+) {
+  levels = mended_profile(first, second, others).levels
+  var heights = List.filled_by(
+    levels.size,
+    i => "{elevation + levels[i].height}.{"0".repeat(1 + (Int(zeros) + i) % 30)}",
+  )
+  expect parse_readings(lines_with(heights, levels)) == Profile.from_levels(elevation, levels)
+
+  index = chosen % levels.size
+  heights[index] = "{elevation + levels[index].height}.{"0".repeat(zeros % 30)}{1 + digit % 9}{"0".repeat(chosen % 3)}"
+  expect parse_readings(lines_with(heights, levels)) fails Unreadable {
+    problem: :bad_height,
+    line: index + 1,
+  }
+}
+
+fn lines_with(heights: [Text], levels: [Level]) -> Text {
+  List
+    .filled_by(levels.size, i => "{heights[i]},{levels[i].temperature},{levels[i].dew_point}")
+    .join("\n")
+}
+
+test "no other way of writing a height is taken for a whole one" {
+  height = each("900.", ".0", "900.0.0", "900.-0", "9e2", "900.0e1", "900. 0")
+  expect parse_readings("-9,9,5\n{height},9,5") fails Unreadable { problem: :bad_height, line: 2 }
+}
