@@ -27,6 +27,7 @@ It's written in Stet, whose pages are experimental, and has only been tried in C
 - **The lid's strength** is all the cold air below the warm layer that has the most rising energy. So Fair weather's is 0 J/kg, though its cloud is capped.
 - **Moisture aloft only affects the bubble through an afternoon's mixing,** which changes the ground's dew point. The parcel itself never mixes, and there's no virtual temperature correction, so the shading is exactly the gap between two curves. Tools that make that correction usually report somewhat more energy.
 - **A heading is a line with no digits above an import's first reading.** It's refused if one of its words is ft, feet, km, F, degF or Fahrenheit, or else NaN, and is otherwise skipped. A word is a whole run of the letters a to z, in either case. Other names for units, such as kft or TempF, aren't noticed, and "Fécamp" is refused for its F.
+- **An imported height may have decimals if they're all zeros,** as in 350.0. Any other fraction is refused, and nothing is rounded. The table's field for a height takes no decimals.
 - **Where two dots overlap,** a drag to the right takes the temperature, and one to the left takes the dew point.
 
 ### Entries and presses

@@ -68,7 +68,7 @@ fn Reader.read(edit self, line: Str) {
 
 fn Reader.add(edit self, cells: [Str]) {
   [height_cell, temperature_cell, dew_point_cell] = cells else fail Problem.wrong_cell_count
-  altitude = height_cell.to_int() else fail Problem.bad_height
+  altitude = parse_altitude(height_cell)
   if @levels.last() is some(below) {
     if altitude <= @elevation + below.height { fail Problem.out_of_order }
   } else {
@@ -81,6 +81,16 @@ fn Reader.add(edit self, cells: [Str]) {
   if dew_point > temperature { fail Problem.too_moist }
   if @levels.size == max_levels { fail Problem.too_many }
   @levels.push(Level { height: altitude - @elevation, temperature, dew_point })
+}
+
+// Programs write a whole number as "350.0".
+fn parse_altitude(cell: Str) -> Int {
+  (whole, decimals) = cell.cut('.')
+  if decimals is some(digits) and (digits.is_empty() or digits.bytes.any(digit => digit != '0')) {
+    fail Problem.bad_height
+  }
+
+  whole.to_int() else fail Problem.bad_height
 }
 
 fn parse_temperature(cell: Str) -> Temperature {
