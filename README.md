@@ -68,7 +68,7 @@ The rules below are proved for every input. They share three gaps, which are onl
 
 ### Proved of the readings
 
-These are in profile.stet, sounding.stet, desk.stet and change.stet, and the last is in app.stet.
+These are in profile.stet, sounding.stet, roster.stet, desk.stet and change.stet, and the last is in app.stet.
 
 - **The dew point never exceeds the temperature.** A dew point that's raised stops there, and a temperature that's lowered takes the dew point with it.
 - **Levels stay in strict height order.** Changing, moving, adding or removing one leaves the others alone.
@@ -76,6 +76,7 @@ These are in profile.stet, sounding.stet, desk.stet and change.stet, and the las
 - **Restoring brings back the open day's morning readings exactly,** and drops the mixing. A sample's morning is always the sample's own, even after many undos, a reload or another tab's work.
 - **No adjustment, high, restoring or change of day alters any day's morning readings,** and work on one day alters no other.
 - **One undo takes back the last change exactly,** if that changed anything. This includes a lift or a sink, and brings back any mixing. A redo straight afterward takes back the undo.
+- **The ids that the controls go by are never shared, and a high never passes one to a level at another height.** That an id follows a level that's moved, and that each control uses its own level's, are only tested.
 - **Only readings that the import accepted are imported.** Which text it accepts, and that it reads the numbers correctly, is only tested. So is that a refusal leaves your work and its undo history alone.
 
 ### Proved of the forecast
@@ -116,6 +117,7 @@ Saved work is checked at run time, as it's read. If a profile breaks a rule, a h
   - The parcel is also checked against textbook rates and Bolton's equivalent potential temperature.
 - **The mixing's arithmetic.** It's compared with a slow model that tries each meter, on the samples and on generated readings (mixing.tests). The top and the temperatures agree exactly, and a dew point is within 0.07° of the model's unrounded one. The high to break through is checked against the slow model of the bubble (physics.tests).
 - **Runs of lifts and sinks** are compared with a plain model, on generated readings that may be crowded (profile.tests).
+- **Entries and presses.** Each of a level's controls is used by mouse, finger and keyboard as a high changes the levels (presses.tests). Each kind of slide follows each kind of unfinished entry (slides.tests). Touch is emulated in Chromium, and hasn't been tried on a real phone.
 - **All that the page shows and does,** including its figures, curves, shading and sky, interrupted drags, the undo keys, saving, two tabs at once and a tab that has missed a save.
 - **Importing.** Good readings are taken exactly, and a bad line or heading is refused by its number.
 
