@@ -1,19 +1,12 @@
 import test_tabs { BrowserTab, css, open_tab }
-import ./screen { download, enter_high, figure, headline, import_readings, mixed_depth, reading }
+import ./screen {
+  download, enter_high, figure, headline, import_readings, mixed_depth, reading, rows, verdict,
+}
 
 with test_tabs
 
 const lift = "Lift 100 m"
 const sink = "Sink 100 m"
-
-// The table's rows from the ground up, as the ticket writes them.
-fn rows(tab: BrowserTab) -> List<Text> {
-  List.filled_by(tab.count(css("td .bubble")), index => {
-    ["height", "temperature", "dew point"].map(name => tab.value("Level {index} {name}")).join(",")
-  })
-}
-
-fn verdict(tab: BrowserTab) -> List<Text> { tab.texts(css(".verdict *")) }
 
 fn room(tab: BrowserTab) -> Text { tab.texts(css("#room-aloft")).join("") }
 

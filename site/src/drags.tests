@@ -1,6 +1,7 @@
 // Ends every kind of drag in every way.
 import test_tabs { BrowserTab, css, open_tab }
 import ./frame { Point }
+import ./screen { middle_of }
 
 with test_tabs
 
@@ -31,9 +32,8 @@ fn expect_ending(tab: BrowserTab, dragged: Dragged, ending: Ending) {
   before = curves(tab)
 
   // Places are measured in the whole page, since a handle moves as it's dragged.
-  (main, box) = (css("main"), tab.bounding_box(dragged.control))
-  corner = tab.bounding_box(main)
-  from = Point { x: box.x + box.width / 2.0 - corner.x, y: box.y + box.height / 2.0 - corner.y }
+  main = css("main")
+  from = middle_of(tab, dragged.control, main)
   to = Point { x: from.x + dragged.dx, y: from.y + dragged.dy }
   if ending.is_touch {
     tab.finger_down(main, from.x, from.y)

@@ -1,6 +1,7 @@
 import test_tabs { BrowserTab, css, open_tab }
 import ./screen {
   download, enter_high, figure, headline, import_readings, mixed_depth, passes_through, reading,
+  verdict,
 }
 
 with test_tabs
@@ -42,7 +43,7 @@ test "each high starts from the unmixed readings, and the lowest brings them bac
   enter_high(tab, "30")
   expect download(tab).lines()[1..6]
     == ["360,30.0,18.6", "760,26.1,17.9", "1560,18.2,16.4", "1707,16.8,16.1", "1960,18.2,6.0"]
-  expect tab.texts(css(".verdict *")) == [
+  expect verdict(tab) == [
     "It makes a cloud, then stalls",
     "The bubble saturates at 1,440 m, but warmer air stops it at 1,590 m.",
   ]

@@ -1,31 +1,24 @@
 // A press goes to the level that she pressed, even if it ends an entry that changes the levels.
-import test_tabs { BrowserTab, css, open_blank_tab }
+import test_tabs { BrowserTab, css, open_tab }
 import ./mixing { mix }
 import ./profile { Height, Temperature }
 import ./readings_text { write_readings }
 import ./samples { Sample }
-import ./screen { download, enter_high, figure, headline, reading }
+import ./screen { download, enter, enter_high, figure, headline, middle_of, open_phone, reading }
 
 with test_tabs
 
 type Pointer = mouse | finger
 
 fn open_for(pointer: Pointer) -> BrowserTab {
-  tab = open_blank_tab()
-  if pointer == :finger {
-    tab.add_touch_screen()
-    tab.resize(390, 800)
-  }
-
-  tab.visit("/")
-  tab
+  if pointer == :finger { open_phone() } else { open_tab("/") }
 }
 
 // The pointer stays where it is, whatever moves under it.
 fn press(tab: BrowserTab, pointer: Pointer, control: Str) {
   if pointer == :finger {
-    box = tab.bounding_box(control)
-    tab.finger_down(control, box.width / 2.0, box.height / 2.0)
+    middle = middle_of(tab, control, control)
+    tab.finger_down(control, middle.x, middle.y)
     tab.finger_up()
   } else {
     tab.hover(control)
@@ -39,8 +32,7 @@ test "after a high is typed, a press on a temperature edits that level" {
   tab = open_for(pointer)
   tab.type("Afternoon high in °C", "34")
   press(tab, pointer, "Level 5 temperature")
-  tab.type(css("input:focus"), "8.0")
-  tab.press("enter")
+  enter(tab, css("input:focus"), "8.0")
   expect reading(tab, "Temperature at 3,000 m") == "8.0 °C"
   expect reading(tab, "Temperature at 2,200 m") == "15.0 °C"
   expect headline(tab) == "It stalls in clear air" and figure(tab, "lid") == "34 J/kg"
@@ -93,24 +85,23 @@ fn Scene.set_up(self, tab: BrowserTab, control: Control) -> Text {
 
 // Handles overlap, so this presses at one's middle, whatever is drawn over it.
 fn drag_handle(tab: BrowserTab, pointer: Pointer, label: Str) {
-  (chart, corner, box) = (css("#chart"), tab.bounding_box(css("#chart")), tab.bounding_box(label))
-  (x, y) = (box.x + box.width / 2.0 - corner.x, box.y + box.height / 2.0 - corner.y)
+  chart = css("#chart")
+  from = middle_of(tab, label, chart)
   if pointer == :finger {
-    tab.finger_down(chart, x, y)
-    tab.finger_move(chart, x + 12.0, y + 12.0)
+    tab.finger_down(chart, from.x, from.y)
+    tab.finger_move(chart, from.x + 12.0, from.y + 12.0)
     tab.finger_up()
   } else {
-    tab.point_at(chart, x, y)
+    tab.point_at(chart, from.x, from.y)
     tab.pointer_down()
-    tab.point_at(chart, x + 12.0, y + 12.0)
+    tab.point_at(chart, from.x + 12.0, from.y + 12.0)
     tab.pointer_up()
   }
 }
 
 fn enter_where_focused(tab: BrowserTab, control: Control, height: Height) {
   if tab.count(css("td input:focus")) == 0 { return }
-  tab.type(css("td input:focus"), if control == :height { "{height - 5}" } else { "-30" })
-  tab.press("enter")
+  enter(tab, css("td input:focus"), if control == :height { "{height - 5}" } else { "-30" })
 }
 
 // The page has the second high's readings, and only the chosen level has been acted on.

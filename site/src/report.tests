@@ -2,8 +2,8 @@ import test_tabs { BrowserTab, css, open_tab }
 import ./readings_text { write_readings }
 import ./samples { Sample }
 import ./screen {
-  download, enter_high, figure, grid_y, headline, hold_and_move, import_readings, mixed_depth, note,
-  number, passes_through,
+  download, enter, enter_high, figure, grid_y, headline, hold_and_move, import_readings,
+  mixed_depth, note, number, passes_through, verdict,
 }
 
 with test_tabs
@@ -11,7 +11,7 @@ with test_tabs
 // forecast.tests checks the numbers behind these against the reference.
 test "a capped day reports a shallow cloud, and what it would take to break through" {
   tab = open_tab("/")
-  expect tab.texts(css(".verdict *")) == [
+  expect verdict(tab) == [
     "It makes a cloud, then stalls",
     "The bubble saturates at 820 m, but warmer air stops it at 1,290 m.",
   ]
@@ -40,7 +40,7 @@ test "a storm has passed the warmth that it needs" {
 test "the warmth that's reached stops short of any cooler temperature that stalls" {
   tab = open_tab("/")
   import_readings(tab, "2549,22.9,14.1\n4590,4.0,3.3\n4807,2.8,-0.1\n6026,-2.8,-3.4")
-  for (surface, verdict, needed, gap) in [
+  for (surface, outcome, needed, gap) in [
     ("22.9", "It keeps climbing", 22.8, "Reached: 0.1° cooler than it is now"),
     ("22.8", "It keeps climbing", 22.8, "Just reached"),
     ("22.7", "It makes a cloud, then stalls", 22.8, "0.1° warmer than it is now"),
@@ -48,7 +48,7 @@ test "the warmth that's reached stops short of any cooler temperature that stall
   ] {
     tab.type("Surface temperature", surface)
     expect figure(tab, "warmth") == "{needed} °C" and note(tab, "warmth") == gap
-    expect headline(tab) == verdict and passes_through(tab, ".breakthrough", needed, 0)
+    expect headline(tab) == outcome and passes_through(tab, ".breakthrough", needed, 0)
   }
 }
 
@@ -99,7 +99,7 @@ const coasting = "0,30,25\n1000,20,15\n2500,10,0\n3000,18,0"
 test "a shallow cloud that coasts out of the readings keeps climbing, to an unknown top" {
   tab = open_tab("/")
   import_readings(tab, coasting)
-  expect tab.texts(css(".verdict *"))
+  expect verdict(tab)
     == ["It keeps climbing", "The cloud is still growing at 3,000 m, where the readings end."]
   expect figure(tab, "cloud_top") == "Unknown" and figure(tab, "warmth") == "25.0 °C"
   expect note(tab, "cloud_top") == "Still coasting at the highest reading"
@@ -146,15 +146,14 @@ fn expect_unknown_past_lid(tab: BrowserTab) {
 test "a shallow cloud under a lid has no known top while the parcel is buoyant at the highest reading" {
   tab = open_tab("/")
   import_readings(tab, cut_off)
-  expect tab.texts(css(".verdict *")) == [
+  expect verdict(tab) == [
     "It makes a cloud, then stalls",
     "The bubble saturates at 820 m, but warmer air stops it at 1,290 m.",
   ]
   expect_unknown_past_lid(tab)
 
   // In air this warm, the parcel gets to 5,600 m at between -4.3 and -4.2 degrees.
-  tab.type("Level 7 temperature", "-4.2")
-  tab.press("enter")
+  enter(tab, "Level 7 temperature", "-4.2")
   expect figure(tab, "cloud_top") == "1,290 m"
   expect tab.texts(css(".marker-label")) == ["Cloud base 820 m", "Cloud top 1,290 m"]
   expect tab.count(css(".marker-top")) == 1 and tab.count(css("#sky .unknown")) == 0
@@ -190,14 +189,14 @@ fn high_figure(tab: BrowserTab) -> Text { "{figure(tab, "high")}: {note(tab, "hi
 test "the high to break through stays put as she tries highs, and a tenth less stalls" {
   tab = open_tab("/")
   expect tab.texts(css("#figure-high dt")) == ["Afternoon high to break through"]
-  for (high, verdict) in [
+  for (high, outcome) in [
     ("26.5", "It makes a cloud, then stalls"),
     ("50", "It keeps climbing"),
     ("36.3", "It makes a cloud, then stalls"),
     ("36.4", "It keeps climbing"),
   ] {
     tab.type("Afternoon high", high)
-    expect headline(tab) == verdict and high_figure(tab) == "36.4 °C: With the lowest air mixed"
+    expect headline(tab) == outcome and high_figure(tab) == "36.4 °C: With the lowest air mixed"
   }
 
   expect mixed_depth(tab) == "Mixed up to 2,165 m"
@@ -217,8 +216,7 @@ test "the high to break through may be needless, out of reach or unknown" {
 test "moisture aloft moves only the high to break through, until it's mixed down" {
   tab = open_tab("/")
   (before, morning) = (tab.texts(css("dd.value")), download(tab))
-  tab.type("Level 1 dew point", "10")
-  tab.press("enter")
+  enter(tab, "Level 1 dew point", "10")
   expect tab.texts(css("dd.value")) == before[..5] + ["37.9 °C"]
   enter_high(tab, "34")
   expect tab.value("Level 0 dew point") == "14.2" and figure(tab, "cloud_base") == "2,480 m"
@@ -292,7 +290,7 @@ test "a cloud that only coasts for 3 km stalls, and isn't the high to break thro
   tab = open_tab("/")
   import_readings(tab, long_coast)
   enter_high(tab, "38.2")
-  expect tab.texts(css(".verdict *")) == [
+  expect verdict(tab) == [
     "It makes a cloud, then stalls",
     "The bubble saturates at 3,850 m, but warmer air stops it at 6,900 m.",
   ]

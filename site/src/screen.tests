@@ -1,7 +1,22 @@
-// Reads the page as a person would. The chart is read against its own grid lines, and not by the
-// code that draws it.
-import test_tabs { BrowserTab, becomes_true, css }
+// Reads and works the page as a person would. The chart is read against its own grid lines, and not
+// by the code that draws it.
+import test_tabs { BrowserTab, becomes_true, css, open_blank_tab }
 import ./frame { Point }
+
+pub fn open_phone() -> BrowserTab {
+  tab = open_blank_tab()
+  tab.add_touch_screen()
+  tab.resize(390, 800)
+  tab.visit("/")
+  tab
+}
+
+// A control's middle, from the top left corner of `within`. To drag a control that moves, measure
+// it within something that doesn't.
+pub fn middle_of(tab: BrowserTab, control: Str, within: Str) -> Point {
+  (box, corner) = (tab.bounding_box(control), tab.bounding_box(within))
+  Point { x: box.x - corner.x + box.width / 2.0, y: box.y - corner.y + box.height / 2.0 }
+}
 
 pub fn number(tab: BrowserTab, selector: Str, name: Str) -> F64 {
   text = tab.attribute(css(selector), name) else panic("there's no such attribute")
@@ -41,6 +56,18 @@ pub fn note(tab: BrowserTab, name: Str) -> Text { tab.texts(css("#figure-{name} 
 
 pub fn headline(tab: BrowserTab) -> Text { tab.texts(css(".verdict h2"))[0] }
 
+// The headline, and the sentence under it.
+pub fn verdict(tab: BrowserTab) -> List<Text> { tab.texts(css(".verdict *")) }
+
+// A level's height, temperature and dew point in the table, as in "400,22.4,18.8". The ground is 0.
+pub fn row(tab: BrowserTab, index: Int) -> Text {
+  ["height", "temperature", "dew point"].map(name => tab.value("Level {index} {name}")).join(",")
+}
+
+pub fn rows(tab: BrowserTab) -> List<Text> {
+  List.filled_by(tab.count(css("td .bubble")), index => row(tab, index))
+}
+
 // What one of the chart's handles says its value is.
 pub fn reading(tab: BrowserTab, label: Str) -> Text {
   tab.attribute(label, "aria-valuetext") else panic("that isn't a handle")
@@ -76,9 +103,11 @@ pub fn download(tab: BrowserTab) -> Text {
   tab.downloads()[earlier].text()
 }
 
-pub fn enter_high(tab: BrowserTab, text: Str) {
-  tab.type("Afternoon high in °C", text)
+pub fn enter(tab: BrowserTab, field: Str, text: Str) {
+  tab.type(field, text)
   tab.press("enter")
 }
+
+pub fn enter_high(tab: BrowserTab, text: Str) { enter(tab, "Afternoon high in °C", text) }
 
 pub fn mixed_depth(tab: BrowserTab) -> Text { tab.texts(css("#mixed-depth"))[0] }

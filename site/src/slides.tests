@@ -1,17 +1,9 @@
 // A finger slides without taking the focus, so a field may still have typing in it.
-import test_tabs { BrowserTab, css, open_blank_tab, open_tab }
+import test_tabs { BrowserTab, css, open_tab }
 import ./drags { Dragged }
-import ./screen { figure, headline, mixed_depth, reading }
+import ./screen { figure, headline, middle_of, mixed_depth, open_phone, reading }
 
 with test_tabs
-
-fn open_phone() -> BrowserTab {
-  tab = open_blank_tab()
-  tab.add_touch_screen()
-  tab.resize(390, 800)
-  tab.visit("/")
-  tab
-}
 
 // Closes in on a high, as she would by watching it.
 fn slide_high_to(tab: BrowserTab, wanted: F64) {
@@ -64,15 +56,14 @@ table Entry    | field: Str             | text: Str {
 // saved once she has left it and after each undo.
 fn ending(tab: BrowserTab, entry: Entry, dragged: Dragged, with_enter: Bool) -> List<Text?> {
   tab.click(dragged.tool)
-  (main, corner, box) =
-    (css("main"), tab.bounding_box(css("main")), tab.bounding_box(dragged.control))
-  (x, y) = (box.x + box.width / 2.0 - corner.x, box.y + box.height / 2.0 - corner.y)
+  main = css("main")
+  from = middle_of(tab, dragged.control, main)
   tab.type(entry.field, entry.text)
   if with_enter { tab.press("enter") }
-  tab.finger_down(main, x, y)
+  tab.finger_down(main, from.x, from.y)
 
   // The chart is tall here, so a stroke has to go twice as far to reach the next level.
-  tab.finger_move(main, x + 2.0 * dragged.dx, y + 2.0 * dragged.dy)
+  tab.finger_move(main, from.x + 2.0 * dragged.dx, from.y + 2.0 * dragged.dy)
   tab.finger_up()
 
   var seen: List<Text?> = [tab.value("Afternoon high in °C")]

@@ -1,6 +1,6 @@
 import test_tabs { BrowserTab, css, open_tab }
 import ./screen {
-  download, drag, enter_high, hold_and_move, import_readings, mixed_depth, point_at, reading,
+  download, drag, enter, enter_high, hold_and_move, import_readings, mixed_depth, point_at, reading,
 }
 
 with test_tabs
@@ -93,10 +93,7 @@ fn adjust_by(tab: BrowserTab, way: Way, aloft: F64) {
     }
     :arrow_key => tab.press_in("Height of level 1", "up")
     :slider => tab.type("Surface temperature", "12")
-    :entry => {
-      tab.type("Level 1 temperature", "3.3")
-      tab.press("enter")
-    }
+    :entry => enter(tab, "Level 1 temperature", "3.3")
     :add => tab.click("Add a level above 0 m")
     :remove => tab.click("Remove the level at 3,000 m")
   }
@@ -241,8 +238,7 @@ test "a day keeps its high and its unmixed readings through undo, a change of da
   enter_high(tab, "34")
   at_34 = download(tab)
 
-  tab.type("Level 6 temperature", "8.0")
-  tab.press("enter")
+  enter(tab, "Level 6 temperature", "8.0")
   expect download(tab) == at_34.replace("3360,8.9", "3360,8.0") and mixed_depth(tab) == "Not mixed"
   enter_high(tab, "30")
   expect tab.value("Afternoon high in °C") == "34.0"
@@ -282,8 +278,7 @@ test "a press that changes nothing leaves the mixing alone" {
   enter_high(tab, "28")
   drag(tab, 3000, 8.9, 8.9)
   tab.press_in("Dew point at 1,200 m", "right")
-  tab.type("Level 2 dew point", "40")
-  tab.press("enter")
+  enter(tab, "Level 2 dew point", "40")
 
   // So does a drag that comes back to where it began.
   hold_and_move(tab, 3000, 8.9, 14.0)
