@@ -1,6 +1,7 @@
 """Works out figures by a different method from the page's, for its tests to expect.
 
-It covers the samples, and the other shapes of day in forecast.tests.
+It reads its days from the text of `Sample.readings` in samples.stet and `Shape.readings` in
+forecast.tests.
 
 It climbs a meter at a time, saturates the parcel when its vapor no longer fits, and then balances
 heat against condensation at each step. Run it from the project's top, with no arguments.
@@ -84,8 +85,21 @@ def breakthrough(elevation, rows):
     return (stalls[-1] + 1 if stalls else dew_point) / 10
 
 
-source = open("site/src/samples.stet").read() + open("site/src/forecast.tests").read()
-for name, elevation, body in re.findall(r":(\w+) =>\s+profile_at\(\s*(\d+),\s*\[(.*?)\]", source, re.S):
-    rows = [(int(z), float(t), float(d)) for z, t, d in re.findall(r"\((\S+), (\S+), (\S+)\)", body)]
-    print(f"{name}: {describe(int(elevation), rows)}, breaks at {breakthrough(int(elevation), rows)}")
-    print(f"  at 35 degrees: {describe(int(elevation), with_surface(rows, 35))}")
+def days_in(path, function):
+    """Yields the name, the elevation and the rows of each case in a function's `match`.
+
+    A case has a list of rows. The number outside that is its elevation, which is 0 if there's none.
+    """
+    [body] = re.findall(rf"fn {re.escape(function)}\(.*?\n}}", open(path).read(), re.S)
+    cases = re.split(r":(\w+) =>", body)[1:]
+    for name, case in zip(cases[::2], cases[1::2]):
+        before, listed, after = re.split(r"[\[\]]", case)
+        [elevation] = re.findall(r"-?\d[\d_]*", before + after) or [0]
+        rows = [(int(z), float(t), float(d)) for z, t, d in re.findall(r"\((\S+), (\S+), (\S+)\)", listed)]
+        yield name, int(elevation), rows
+
+
+for path, function in [("site/src/samples.stet", "Sample.readings"), ("site/src/forecast.tests", "Shape.readings")]:
+    for name, elevation, rows in days_in(path, function):
+        print(f"{name}: {describe(elevation, rows)}, breaks at {breakthrough(elevation, rows)}")
+        print(f"  at 35 degrees: {describe(elevation, with_surface(rows, 35))}")

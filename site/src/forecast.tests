@@ -1,5 +1,4 @@
-import ./helpers { Row, levels_of, mended_profile, profile_of }
-import ./profile { Elevation }
+import ./helpers { Row, mended_profile, profile_of }
 import ./samples { Sample }
 
 test "the samples' figures agree with reference/forecast.py" {
@@ -26,41 +25,48 @@ test "the samples' figures agree with reference/forecast.py" {
 
 type Shape = richer_above | richer_below | sharp_but_thin | hot_ground | plateau | arctic | cut_off
 
-fn profile_at(elevation: Elevation, rows: [Row]) -> Profile {
-  Profile.from_levels(elevation, levels_of(rows)) else panic("the test's rows aren't a profile")
-}
-
 // The first three have two warm layers, so the lid depends on which one counts.
+//
+// reference/forecast.py reads its days from this function's text, so keep to plain numbers.
 fn Shape.readings(self) -> Profile {
   match self {
-    :richer_above => profile_at(0, [
+    :richer_above => profile_of([
       (0, 25.0, 17.0), (500, 21.5, 10.0), (1500, 10.5, 5.0), (2500, 12.0, -5.0),
       (6000, -18.0, -30.0), (9000, -38.0, -50.0), (11_000, -38.0, -60.0),
     ])
-    :richer_below => profile_at(0, [
+    :richer_below => profile_of([
       (0, 25.0, 17.0), (500, 21.5, 10.0), (1500, 10.5, 5.0), (4500, -8.0, -15.0),
       (5000, 0.0, -20.0), (7000, -20.0, -30.0), (8000, -20.0, -40.0),
     ])
-    :sharp_but_thin => profile_at(0, [
+    :sharp_but_thin => profile_of([
       (0, 25.0, 17.0), (1000, 15.6, 10.0), (1200, 7.0, 5.0), (1400, 17.0, -5.0),
       (5000, -9.0, -30.0), (9000, -36.0, -50.0), (11_000, -36.0, -60.0),
     ])
-    :hot_ground => profile_at(700, [
-      (0, 42.0, 12.0), (50, 37.0, 10.0), (3000, 9.0, 0.0), (3300, 12.0, -5.0), (8000, -26.0, -40.0),
-      (11_000, -30.0, -50.0),
-    ])
-    :plateau => profile_at(4500, [
-      (0, 12.0, 3.0), (600, 8.0, 0.0), (2000, -5.0, -9.0), (6000, -33.0, -45.0),
-      (9000, -45.0, -60.0),
-    ])
-    :arctic => profile_at(0, [
+    :hot_ground => profile_of(
+      [
+        (0, 42.0, 12.0), (50, 37.0, 10.0), (3000, 9.0, 0.0), (3300, 12.0, -5.0),
+        (8000, -26.0, -40.0), (11_000, -30.0, -50.0),
+      ],
+      elevation: 700,
+    )
+    :plateau => profile_of(
+      [
+        (0, 12.0, 3.0), (600, 8.0, 0.0), (2000, -5.0, -9.0), (6000, -33.0, -45.0),
+        (9000, -45.0, -60.0),
+      ],
+      elevation: 4500,
+    )
+    :arctic => profile_of([
       (0, -12.0, -15.0), (300, -13.0, -17.0), (1500, -27.0, -30.0), (4000, -49.0, -55.0),
       (6000, -50.0, -65.0),
     ])
-    :cut_off => profile_at(360, [
-      (0, 26.5, 20.0), (400, 22.4, 18.8), (1200, 16.0, 15.2), (1600, 18.2, 6.0),
-      (2200, 15.0, 1.2), (3000, 8.9, -4.8), (4200, -0.8, -13.5), (5600, -11.4, -24.0),
-    ])
+    :cut_off => profile_of(
+      [
+        (0, 26.5, 20.0), (400, 22.4, 18.8), (1200, 16.0, 15.2), (1600, 18.2, 6.0),
+        (2200, 15.0, 1.2), (3000, 8.9, -4.8), (4200, -0.8, -13.5), (5600, -11.4, -24.0),
+      ],
+      elevation: 360,
+    )
   }
 }
 

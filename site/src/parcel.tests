@@ -1,4 +1,4 @@
-import ./helpers { Row, levels_of, mended_profile, profile_of }
+import ./helpers { Row, mended_profile, profile_of }
 import ./profile { Elevation, Temperature }
 
 fn path_from(temperature: Temperature, dew_point: Temperature) -> List<Parcel> {
@@ -43,8 +43,7 @@ test "saturated air cools more slowly, and keeps its equivalent potential temper
 }
 
 test "a high station starts at a lower pressure" {
-  denver =
-    Profile.from_levels(1600, levels_of([(0, 20.0, 5.0), (100, 19.0, 5.0)])) else panic("valid")
+  denver = profile_of([(0, 20.0, 5.0), (100, 19.0, 5.0)], elevation: 1600)
   expect Parcel.at_surface(denver).pressure.is_near(835.2, 0.2)
 }
 
@@ -59,8 +58,8 @@ test "a parcel cools all the way up the most extreme profiles" {
   elevation: Elevation = each(-500, 6000)
   ground: Temperature = each(-120.0, 60.0)
   aloft: Temperature = each(-120.0, 60.0)
-  levels = levels_of([(0, ground, each(-120.0, ground)), (1, aloft, aloft), (40_000, aloft, aloft)])
-  path = lift(Profile.from_levels(elevation, levels) else panic("valid"))
+  rows: List<Row> = [(0, ground, each(-120.0, ground)), (1, aloft, aloft), (40_000, aloft, aloft)]
+  path = lift(profile_of(rows, elevation: elevation))
   for i in 1..path.size {
     expect -273.15 < path[i].temperature < path[i - 1].temperature
   }

@@ -2,7 +2,7 @@
 import ./breakthrough { high_needed }
 import ./fate { Fate, fate_of }
 import ./forecast { Forecast }
-import ./helpers { Row, invented_day, levels_of, profile_of }
+import ./helpers { Row, invented_day, profile_of }
 import ./mixing { mix, warmest_high }
 import ./parcel { lift }
 import ./profile { Level, Profile, Temperature, to_float }
@@ -120,7 +120,7 @@ test "so are those of a day that breaks through in two separate ranges of warmth
   rows: List<Row> = [
     (0, each(15.0, 22.7, 22.9), 14.1), (2041, 4.0, 3.3), (2258, 2.8, -0.1), (3477, -2.8, -3.4),
   ]
-  expect_same_figures(Profile.from_levels(2549, levels_of(rows)) else panic("they keep the rules"))
+  expect_same_figures(profile_of(rows, elevation: 2549))
 }
 
 // The air is cold enough that no bubble stalls first.

@@ -103,8 +103,7 @@ test "what's written reads back exactly" (
   second: Row,
   others: List<Row>,
 ) {
-  levels = mended_profile(first, second, others).levels
-  written = Profile.from_levels(elevation, levels) else panic("valid")
+  written = mended_profile(first, second, others, elevation: elevation)
   expect parse_readings(write_readings(written)) == written
 }
 

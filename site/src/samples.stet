@@ -12,6 +12,8 @@ pub table Sample | title: Str       | story: Str {
 
 // Each row is a height above the ground, a temperature and a dew point. A saved desk is only read
 // if its samples' mornings match these, so add a new sample rather than change one.
+//
+// reference/forecast.py reads its days from this function's text, so keep to plain numbers.
 pub fn Sample.readings(self) -> Profile {
   match self {
     :loaded_gun => profile_at(360, [
