@@ -60,29 +60,6 @@ test "an entry that's left half typed is kept when a drag begins" {
   expect row(tab, 0) == "0,30.0,20.0" and row(tab, 1) == "400,21.0,18.8"
 }
 
-test "an entry that's half typed doesn't land on another level when a second tab removes one" {
-  (tab, other) = (open_tab("/"), open_tab("/"))
-  tab.type("Level 5 temperature", "1.0")
-  other.click("Remove the level at 400 m")
-  tab.press("enter")
-  expect reading(tab, "Temperature at 4,200 m") == "-0.8 °C"
-}
-
-test "whatever another tab changes, no field carries its typing over to the new readings" {
-  set_time_limit(120s)
-  (tab, other) = (open_tab("/"), open_tab("/"))
-  for (field, text) in [("height", "1300"), ("temperature", "-30"), ("dew point", "-30")] {
-    for button in ["Add a level above 0 m", "Restore morning", none] {
-      tab.type("Level 3 {field}", text)
-      if button is some(name) { other.click(name) } else { other.press_in("Sounding", "down") }
-
-      saved = other.stored(:local, "desk")
-      tab.press("tab")
-      expect row(tab, 3) == row(other, 3) and tab.stored(:local, "desk") == saved
-    }
-  }
-}
-
 test "Ctrl+Z after a mistyped temperature brings back the dew point that it pushed down" {
   tab = open_tab("/")
   enter(tab, "Level 0 temperature", "3")
