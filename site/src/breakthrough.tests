@@ -1,18 +1,6 @@
 import ./helpers { profile_of }
 import ./samples { Sample }
 
-fn high_needed_by(sample: Sample) -> HighNeeded { high_needed(sample.readings()) }
-
-// The first three are the ticket's, and physics.tests checks them all against the slow model.
-test high_needed_by {
-  :loaded_gun   => :mixed_to(36.4)
-  :desert       => :mixed_to(33.4)
-  :tropical     => :no_warming(29.5)
-  :fair_weather => :mixed_to(46.0)
-  :winter_fog   => :mixed_to(51.5)
-  :early_burst  => :no_warming(28.0)
-}
-
 test "drier air aloft needs a warmer high, but no more warmth at the surface" {
   var drier = Sample.loaded_gun.readings()
   drier.set(1, :dew_point, 10.0)

@@ -115,6 +115,12 @@ test "the top is unknown when the parcel is buoyant at the highest reading, even
   expect forecast.fate is :stalls(_) and forecast.cloud_top == :unknown
 }
 
+test "the top is unknown however slight the warmth at the highest reading" {
+  forecast = Forecast(profile_of([(0, 10.0, 10.0), (100, 9.4, 9.4)]))
+  expect forecast.is_buoyant_at_top() and forecast.cloud_top == :unknown
+  expect forecast.rising_energy == 0.0 and forecast.lid_energy is none
+}
+
 test "readings that end below the cloud base give no base and no top" {
   forecast = Forecast(profile_of([(0, 30.0, 0.0), (500, 20.0, 0.0)]))
   expect forecast.cloud_base is none and forecast.cloud_top == :unknown
@@ -149,10 +155,4 @@ test "the layers cover the path, and the bubble's base is the parcel's" (
   if fate_of(air) is :cloud(base, _) | :towers(base, _) {
     expect path.first_where(parcel => parcel.is_saturated)?.height == base
   }
-}
-
-test "the top is unknown however slight the warmth at the highest reading" {
-  forecast = Forecast(profile_of([(0, 10.0, 10.0), (100, 9.4, 9.4)]))
-  expect forecast.is_buoyant_at_top() and forecast.cloud_top == :unknown
-  expect forecast.rising_energy == 0.0 and forecast.lid_energy is none
 }

@@ -1,5 +1,5 @@
 import test_tabs { css, open_tab, role }
-import ./screen { figure, headline, import_readings, note, reading }
+import ./screen { figure, headline, import_readings, reading }
 
 with test_tabs
 
@@ -65,13 +65,6 @@ test "a heading is skipped if a unit or NaN is only part of a word in it" {
     6000,-15,-25
     """)
   expect headline(tab) == "It keeps climbing" and figure(tab, "cloud_base") == "1,020 m"
-}
-
-test "the top is unknown if the readings end in buoyant air above a lid" {
-  tab = open_tab("/")
-  import_readings(tab, "0,26,16\n500,28,10\n5000,-20,-30")
-  expect headline(tab) == "It stalls in clear air" and figure(tab, "cloud_top") == "Unknown"
-  expect note(tab, "cloud_top") == "Still buoyant at the highest reading, past the lid"
 }
 
 test "a file can be opened, adjusted and downloaded" {

@@ -1,3 +1,5 @@
+// The verdict and the figures, on days that are made to show one rule. The samples' mornings are in
+// samples.tests.
 import test_tabs { BrowserTab, css, open_tab }
 import ./readings_text { write_readings }
 import ./samples { Sample }
@@ -8,34 +10,7 @@ import ./screen {
 
 with test_tabs
 
-// forecast.tests checks the numbers behind these against the reference.
-test "a capped day reports a shallow cloud, and what it would take to break through" {
-  tab = open_tab("/")
-  expect verdict(tab) == [
-    "It makes a cloud, then stalls",
-    "The bubble saturates at 820 m, but warmer air stops it at 1,290 m.",
-  ]
-  expect tab.texts(css("dd.value"))
-    == ["820 m", "1,290 m", "2,545 J/kg", "105 J/kg", "33.6 °C", "36.4 °C"]
-  expect note(tab, "warmth") == "7.1° warmer than it is now"
-  expect note(tab, "cloud_top") == "Past the lid, it would reach 12,240 m"
-}
-
-test "a bubble that stalls has a base that it doesn't reach, and no top" {
-  tab = open_tab("/")
-  tab.type("Sounding", "High desert")
-  expect headline(tab) == "It stalls in clear air"
-  expect tab.texts(css("dd.value")) == ["2,540 m", "No cloud", "0 J/kg", "–", "33.3 °C", "33.4 °C"]
-  expect note(tab, "cloud_base") == "If the bubble could get that high"
-}
-
-test "a storm has passed the warmth that it needs" {
-  tab = open_tab("/")
-  tab.type("Sounding", "Tropical coast")
-  expect tab.is_visible("The bubble breaks through, and its cloud towers from 700 m to 14,550 m.")
-  expect figure(tab, "warmth") == "29.3 °C"
-    and note(tab, "warmth") == "Reached: 0.2° cooler than it is now"
-}
+// The surface warmth to break through.
 
 test "the warmth that's reached stops short of any cooler temperature that stalls" {
   tab = open_tab("/")
@@ -60,18 +35,7 @@ test "a lid that no warmth can break says so" {
   expect tab.count(css(".breakthrough")) == 0
 }
 
-test "saturated surface air is fog" {
-  tab = open_tab("/")
-  tab.type("Sounding", "Winter fog")
-  expect headline(tab) == "It makes fog, then stalls" and figure(tab, "cloud_base") == "0 m"
-}
-
-test "the top is unknown when the balloon burst below it" {
-  tab = open_tab("/")
-  tab.type("Sounding", "Early burst")
-  expect headline(tab) == "It keeps climbing" and figure(tab, "cloud_top") == "Unknown"
-  expect note(tab, "cloud_top") == "Still buoyant at the highest reading"
-}
+// Readings that end before the bubble does.
 
 test "the top is unknown for a bubble that's still dry, or still coasting, where the readings end" {
   tab = open_tab("/")
@@ -170,10 +134,15 @@ test "a tower under a lid isn't given a top either, while the parcel is buoyant 
     == ["The bubble breaks through, but warmer air stops it at 4,520 m."]
 }
 
+test "the top is unknown if the readings end in buoyant air above a lid" {
+  tab = open_tab("/")
+  import_readings(tab, "0,26,16\n500,28,10\n5000,-20,-30")
+  expect headline(tab) == "It stalls in clear air" and figure(tab, "cloud_top") == "Unknown"
+  expect note(tab, "cloud_top") == "Still buoyant at the highest reading, past the lid"
+}
+
 test "rising energy that the readings cut off is given as a least amount" {
   tab = open_tab("/")
-  tab.type("Sounding", "Early burst")
-  expect figure(tab, "rising_energy") == "At least 811 J/kg"
   for (readings, energy) in [
     (cut_off, "At least 383 J/kg"),
     (coasting, "At least 276 J/kg"),
@@ -183,6 +152,8 @@ test "rising energy that the readings cut off is given as a least amount" {
     expect figure(tab, "cloud_top") == "Unknown" and figure(tab, "rising_energy") == energy
   }
 }
+
+// The afternoon high to break through.
 
 fn high_figure(tab: BrowserTab) -> Text { "{figure(tab, "high")}: {note(tab, "high")}" }
 
@@ -295,18 +266,4 @@ test "a cloud that only coasts for 3 km stalls, and isn't the high to break thro
     "The bubble saturates at 3,850 m, but warmer air stops it at 6,900 m.",
   ]
   expect figure(tab, "high").replace(" °C", "").to_float() is some(high) and high > 40.0
-}
-
-// Loaded gun's and High desert's are at the top of this file.
-test "the other samples' mornings have these figures" {
-  tab = open_tab("/")
-  for (day, figures) in [
-    ("Fair weather", "1,130 m | 2,080 m | 38 J/kg | 0 J/kg | 32.6 °C | 46.0 °C"),
-    ("Tropical coast", "700 m | 14,550 m | 2,543 J/kg | 8 J/kg | 29.3 °C | 29.5 °C"),
-    ("Winter fog", "0 m | 340 m | 0 J/kg | – | 30.3 °C | 51.5 °C"),
-    ("Early burst", "1,140 m | Unknown | At least 811 J/kg | 7 J/kg | 27.8 °C | 28.0 °C"),
-  ] {
-    tab.type("Sounding", day)
-    expect tab.texts(css("dd.value")).join(" | ") == figures
-  }
 }
