@@ -10,7 +10,7 @@ const sink = "Sink 100 m"
 
 fn room(tab: BrowserTab) -> Text { tab.texts(css("#room-aloft")).join("") }
 
-// The ticket's cases.
+// What a press does to the readings and the forecast.
 
 test "sinking Tropical coast stops its storm, and lifting brings the morning back" {
   tab = open_tab("/")
@@ -78,6 +78,8 @@ test "lifting Early burst leaves its highest reading, and the other days" {
   expect rows(tab)[1] == "400,17.6,11.4" and tab.is_disabled("Restore morning")
 }
 
+// Readings that have few levels, or no room.
+
 test "two levels can't be lifted or sunk until there's one between them" {
   tab = open_tab("/")
   import_readings(tab, "0,20,10\n1000,12,4")
@@ -86,8 +88,6 @@ test "two levels can't be lifted or sunk until there's one between them" {
   tab.click(lift)
   expect rows(tab) == ["0,20.0,10.0", "600,15.0,6.8", "1000,12.0,4.0"]
 }
-
-// Cases that the ticket leaves out.
 
 test "the top of a mixed layer is a level to lift, even between two readings" {
   tab = open_tab("/")
@@ -129,6 +129,8 @@ test "a level stops below the highest reading, and a press that would change not
   import_readings(tab, "0,20,10\n50,19,9\n100,18,8")
   expect room(tab) == "Some levels have no room to move 100 m."
 }
+
+// The buttons themselves.
 
 test "the guide says which rates these are" {
   expect open_tab("/").has_text(css(".guide"), "which are the rates for clear air")

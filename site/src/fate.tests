@@ -33,7 +33,7 @@ test "a bubble that's buoyant at the highest reading escapes" {
   expect fate_of(profile_of([(0, 30.0, 0.0), (500, 20.0, 0.0)])) == :escapes(none, 500)
 }
 
-test "so does one that's cold but still coasting there" {
+test "a bubble that's cold but still coasting at the highest reading escapes" {
   expect fate_of(profile_of([(0, 10.0, 10.0), (50, 10.0, 10.0)])) == :escapes(0, 50)
 }
 

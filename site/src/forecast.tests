@@ -70,7 +70,7 @@ fn Shape.readings(self) -> Profile {
   }
 }
 
-test "other shapes of day agree with reference/forecast.py too" {
+test "seven shapes of day agree with reference/forecast.py" {
   (shape, base, energy, lid, height, needed) = each(
     (Shape.richer_above, 1013, 989.0, 141.0, 526, 27.7),
     (Shape.richer_below, 1013, 510.0, 30.0, 526, 25.7),
@@ -105,7 +105,7 @@ test "a tenth of a degree at the highest reading decides whether a deep cloud's 
   expect top_when(20.3, 4.7) is :at(top) and 3976 <= top <= 4000
 }
 
-test "a cloud that's just short of 3 km deep there has an unknown top either way" {
+test "a cloud that's just short of 3 km deep at the highest reading has an unknown top, warm or not" {
   // This one saturates at 1,013 m, and gets there at between 4.3 and 4.4 degrees.
   expect top_when(20.0, each(4.3, 4.4)) == :unknown
 }

@@ -31,7 +31,7 @@ test "the verdict, figures, chart, sky, table and download all follow the high" 
     == ["360,34.0,17.5", "760,30.1,16.8", "1560,22.2,15.4", "1960,18.3,14.6", "1987,18.1,14.6"]
       + morning[5..]
 
-  // The ticket's figures are for a dew point of 17.6, and allow for that tenth.
+  // The ground's dew point only just rounds down to 17.5, and a tenth more gives these.
   tab.press_in("Dew point at 0 m", "right")
   expect figures(tab) == ["2,070 m", "2,985 J/kg", "37 J/kg"]
 }

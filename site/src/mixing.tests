@@ -2,13 +2,13 @@ import ./helpers { Row, invented_day, levels_of, mended_profile, profile_of }
 import ./samples { Sample }
 import ./slow_mixing { slow_layer, slow_top }
 
-// The ticket's cases.
+// The layer and the range.
 
 test "Loaded gun at 34.0 gains a level at the top of its layer, and keeps those above" {
   morning = Sample.loaded_gun.readings()
   afternoon = mix(morning, 34.0)
 
-  // The ticket has 17.6 at the ground, give or take 0.1. The slow model makes it 17.549.
+  // The ground's dew point only just rounds down. The slow model makes it 17.549.
   layer: List<Row> = [
     (0, 34.0, 17.5), (400, 30.1, 16.8), (1200, 22.2, 15.4), (1600, 18.3, 14.6), (1627, 18.1, 14.6),
   ]
@@ -89,6 +89,8 @@ test "a dew point above the boiling point saturates the layer" {
   expect afternoon.readings.levels[..199].all(level => level.dew_point == level.temperature)
 }
 
+// The slow model.
+
 // `pick` chooses a high from the range. A dew point may be 0.05 out by rounding, and 0.02 more by
 // the page's slices.
 fn expect_slow_mixing(unmixed: Profile, pick: Int) {
@@ -119,12 +121,17 @@ test "the samples, and crowded readings, mix as the slow model does" (pick: u16)
   expect_slow_mixing(days[pick % 8], pick / 8)
 }
 
-test "so does an invented day" (seed: u32, pick: u16) {
+test "an invented day mixes as the slow model does" (seed: u32, pick: u16) {
   set_time_limit(120s)
   expect_slow_mixing(invented_day(seed), pick)
 }
 
-test "so do any readings at all" (first: Row, second: Row, others: List<Row>, pick: u16) {
+test "any readings at all mix as the slow model does" (
+  first: Row,
+  second: Row,
+  others: List<Row>,
+  pick: u16,
+) {
   set_time_limit(120s)
   expect_slow_mixing(mended_profile(first, second, others), pick)
 }

@@ -107,7 +107,7 @@ test "no control saves over work that its tab hasn't seen" {
   expect_to_catch_up(tab, newer, () => import_readings(tab, "0,9,5\n9,9,5"))
 }
 
-test "a tab that slept through a save that it can't read warns her too" {
+test "a tab that slept through a save that it can't read warns her" {
   tab = open_tab("/")
   tab.type("Surface temperature", "31")
   tab.store(:local, "desk", "from a newer version", is_heard: false)

@@ -112,34 +112,15 @@ test "an invented day's figures are the slow model's" (seed: u32) {
   expect_same_figures(invented_day(seed))
 }
 
-test "so are those of a bubble that only just coasts through a steep inversion" {
+test "a bubble that only just coasts through a steep inversion has the slow model's figures" {
   expect_same_figures(profile_of([(0, 21.4, 12.8), (102, 22.4, 15.0)]))
 }
 
-test "so are those of a day that breaks through in two separate ranges of warmth" {
+test "a day that breaks through in two separate ranges of warmth has the slow model's figures" {
   rows: List<Row> = [
     (0, each(15.0, 22.7, 22.9), 14.1), (2041, 4.0, 3.3), (2258, 2.8, -0.1), (3477, -2.8, -3.4),
   ]
   expect_same_figures(profile_of(rows, elevation: 2549))
-}
-
-// The air is cold enough that no bubble stalls first.
-test "the verdict has the figures' cloud base, however near to it the readings end" (seed: u32) {
-  surface = invented_day(seed).surface()
-  low: List<Row> = [(0, surface.temperature, surface.dew_point), (1, -120.0, -120.0)]
-  base = cloud_base(profile_of(low + [(9000, -120.0, -120.0)])) else panic("no day is that dry")
-  for ceiling in max(base - 2, 2)..=base + 2 {
-    expect_one_base(Forecast(profile_of(low + [(ceiling, -120.0, -120.0)])))
-  }
-}
-
-// This needs no model, so it can't share a mistake with one.
-test "if a bubble stalls, no air above the readings could have changed that" (seed: u32) {
-  day = invented_day(seed)
-  for count in 2..day.levels.size {
-    lower = Profile.from_levels(day.elevation, day.levels[..count]) else panic("it keeps the rules")
-    expect fate_of(lower).breaks_through() or fate_of(lower) == fate_of(day)
-  }
 }
 
 type Column = List<Temperature> where 1 <= it.size <= 8
@@ -147,7 +128,7 @@ type Column = List<Temperature> where 1 <= it.size <= 8
 // Here the air can change by 3.6 or 18 degrees in any step, and be half as warm as the parcel. So
 // each step can have twice the error that `first_step_error` describes, and a cloud base that's
 // interpolated within a step can be 1.5 m out.
-test "so are those of impossible days, with any temperatures at all" (
+test "an impossible day, with any temperatures at all, has the slow model's figures" (
   surface: (Temperature, Temperature),
   aloft: Column,
   is_tall: Bool,
@@ -168,6 +149,25 @@ test "the invented days have every outcome, and often several updrafts" {
   }
 
   expect days.count(air => updrafts(climb(air, cloud_base(air)), 0.0).size >= 2) >= 10
+}
+
+// The air is cold enough that no bubble stalls first.
+test "the verdict has the figures' cloud base, however near to it the readings end" (seed: u32) {
+  surface = invented_day(seed).surface()
+  low: List<Row> = [(0, surface.temperature, surface.dew_point), (1, -120.0, -120.0)]
+  base = cloud_base(profile_of(low + [(9000, -120.0, -120.0)])) else panic("no day is that dry")
+  for ceiling in max(base - 2, 2)..=base + 2 {
+    expect_one_base(Forecast(profile_of(low + [(ceiling, -120.0, -120.0)])))
+  }
+}
+
+// This needs no model, so it can't share a mistake with one.
+test "if a bubble stalls, no air above the readings could have changed that" (seed: u32) {
+  day = invented_day(seed)
+  for count in 2..day.levels.size {
+    lower = Profile.from_levels(day.elevation, day.levels[..count]) else panic("it keeps the rules")
+    expect fate_of(lower).breaks_through() or fate_of(lower) == fate_of(day)
+  }
 }
 
 // A mixed layer is nearly as warm as the bubble, so its cloud often begins with slight warmth.
@@ -191,7 +191,7 @@ test "the samples' afternoons have the slow model's clouds" {
   for tenths in 1..=20 { expect_same_cloud(unmixed, tenths * tenths) }
 }
 
-test "so do an invented day's" (seed: u32, tenths: u8) {
+test "an invented day's afternoon has the slow model's cloud" (seed: u32, tenths: u8) {
   set_time_limit(120s)
   expect_same_cloud(invented_day(seed), tenths)
 }
@@ -217,7 +217,7 @@ test "the samples' highs to break through are the slow model's" {
   expect_same_high(Sample.all[each(0..Sample.all.size)].readings())
 }
 
-test "so is an invented day's" (seed: u32) {
+test "an invented day's high to break through is the slow model's" (seed: u32) {
   set_time_limit(120s)
   expect_same_high(invented_day(seed))
 }

@@ -86,7 +86,7 @@ test "there's nothing to shift with two levels, or with everything at its limit"
   expect air.can_shift(:lift) and not air.can_shift(:sink)
 }
 
-// The ticket's words, with each level on its own. One needs a meter for each that's beyond it.
+// README.md's rule, with each level on its own. One needs a meter for each that's beyond it.
 fn plainly_shifted(levels: [Level], is_lift: Bool) -> List<Level> {
   (last, sign) = (levels.size - 1, if is_lift { 1 } else { -1 })
   List.filled_by(levels.size, i => {

@@ -72,7 +72,7 @@ test "a shallow cloud that coasts out of the readings keeps climbing, to an unkn
   expect number(tab, "#sky .bubble", "cy") == grid_y(tab, 3000)
 }
 
-test "it stalls if the readings go on until it runs out of energy" {
+test "a coasting cloud stalls if the readings go on until it runs out of energy" {
   tab = open_tab("/")
   import_readings(tab, "{coasting}\n5000,18,0")
   expect headline(tab) == "It makes a cloud, then stalls"
@@ -126,7 +126,7 @@ test "a shallow cloud under a lid has no known top while the parcel is buoyant a
   expect_unknown_past_lid(tab)
 }
 
-test "a tower under a lid isn't given a top either, while the parcel is buoyant above that" {
+test "a tower under a lid has no known top while the parcel is buoyant at the highest reading" {
   tab = open_tab("/")
   import_readings(tab, "0,28,20\n1000,18,15\n4500,1,-10\n5000,20,-10\n6000,10,-20\n9000,-40,-50")
   expect_unknown_past_lid(tab)

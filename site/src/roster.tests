@@ -18,7 +18,7 @@ test "a level keeps its id as others come and go, and as it's moved" {
   expect origins(before, sounding_at([0, 199, 200, 900])) == [0, 1, 2, 3]
 }
 
-test "so does one that's lifted or sunk to where another was, and brought back by an undo" {
+test "a level keeps its id when it's lifted or sunk to where another was, and when that's undone" {
   before = sounding_at([0, 100, 200, 300, 350])
   after = Sounding(before.adjusted.shifted(each(Shift.all)))
   expect origins(before, after) == [0, 1, 2, 3, 4] and origins(after, before) == [0, 1, 2, 3, 4]

@@ -1,4 +1,4 @@
-// A slow, plain version of the mixing, from the ticket's words. It shares no code with the page's,
+// A slow, plain version of the mixing, from README.md's rules. It shares no code with the page's,
 // and tries each meter in turn. Temperatures are in tenths of a degree.
 import ./profile { Level, Profile }
 
