@@ -1,6 +1,6 @@
 import test_tabs { css, open_tab }
 import ./screen {
-  drag, figure, grid_y, headline, hold_and_move, passes_through, point_at, reading, spot,
+  drag, figure, grid_y, headline, hold_and_move, passes_through, point_at, reading, row, spot,
 }
 
 with test_tabs
@@ -101,6 +101,18 @@ test "the arrow keys go on from where a drag ended" {
   expect reading(tab, "Temperature at 0 m") == "30.9 °C"
   tab.press_in("Height of level 1", "down")
   expect reading(tab, "Height of level 1") == "390 m"
+}
+
+test "the keys move a grip by 10 m or 100 m, as far as the next level, and not with Ctrl" {
+  tab = open_tab("/")
+  tab.press_in("Height of level 1", "shift+up")
+  expect row(tab, 1) == "500,22.4,18.8"
+  for _ in 0..7 { tab.press("shift+up") }
+  expect row(tab, 1) == "1199,22.4,18.8"
+  tab.press("ctrl+down")
+  expect row(tab, 1) == "1199,22.4,18.8"
+  tab.press("down")
+  expect row(tab, 1) == "1189,22.4,18.8" and reading(tab, "Height of level 1") == "1,189 m"
 }
 
 test "each day keeps its adjustments until it's restored" {

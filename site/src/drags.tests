@@ -1,7 +1,7 @@
 // Ends every kind of drag in every way.
 import test_tabs { BrowserTab, css, open_tab }
 import ./frame { Point }
-import ./screen { middle_of }
+import ./screen { hold_and_move, middle_of, mixed_depth, reading }
 
 with test_tabs
 
@@ -77,4 +77,32 @@ test "a drag is either saved whole or dropped whole, and only its own pointer ca
   dragged = each(Dragged.all)
   tab = open_tab("/")
   for ending in Ending.all { expect_ending(tab, dragged, ending) }
+}
+
+test "a palm on a dot only hides a slide, which is still kept when she lets go" {
+  tab = open_tab("/")
+  tab.resize(1280, 2000)
+  tab.hover("Afternoon high")
+  tab.pointer_down()
+  slid = mixed_depth(tab)
+  expect slid != "Not mixed"
+
+  dot = middle_of(tab, "Temperature at 9,000 m", css("#chart"))
+  tab.finger_down(css("#chart"), dot.x, dot.y)
+  expect mixed_depth(tab) == "Not mixed"
+  tab.cancel_touch()
+  expect mixed_depth(tab) == slid and tab.is_disabled("Undo")
+  tab.pointer_up()
+  expect mixed_depth(tab) == slid and tab.is_enabled("Undo")
+}
+
+test "a finger that scrolls from a slider leaves the mouse's drag alone" {
+  tab = open_tab("/")
+  hold_and_move(tab, 3000, 8.9, 14.0)
+  tab.finger_down("Surface temperature", 100.0, 5.0)
+  tab.cancel_touch()
+  expect reading(tab, "Temperature at 3,000 m") == "14.0 °C"
+  tab.pointer_up()
+  expect reading(tab, "Temperature at 3,000 m") == "14.0 °C"
+  expect reading(tab, "Temperature at 0 m") == "26.5 °C"
 }

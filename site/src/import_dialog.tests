@@ -1,4 +1,4 @@
-import test_tabs { css, open_tab, role }
+import test_tabs { becomes_true, css, open_tab, role }
 import ./screen { figure, headline, import_readings, reading }
 
 with test_tabs
@@ -24,6 +24,21 @@ test "a mistake is pointed out, and the text is kept if the dialog is closed" {
   expect tab.is_disabled("Undo")
   tab.click("Import")
   expect tab.value(css("#readings-text")) == "0,20,10\n500,15,16"
+}
+
+test "one reading is refused, and after an import the dialog keeps its text and warns of replacing" {
+  warning = "These replace the readings that you imported before."
+  tab = open_tab("/")
+  tab.click("Import")
+  expect not tab.has_text(css("dialog"), "replace")
+  tab.type(css("#readings-text"), "350,24.5,17")
+  tab.click("Use these")
+  expect tab.texts(css("dialog [role=alert]")) == ["Give at least two readings."]
+
+  tab.type(css("#readings-text"), "350,24.5,17\n900,20,15")
+  tab.click("Use these")
+  tab.click("Import")
+  expect tab.value(css("#readings-text")) == "350,24.5,17\n900,20,15" and tab.is_visible(warning)
 }
 
 test "other units and a missing ground are refused, and her work is left as it was" {
@@ -77,4 +92,16 @@ test "a file can be opened, adjusted and downloaded" {
   tab.click("Download")
   expect tab.downloads()[0].body
     == "height_m,temperature_c,dew_point_c\n100,25.0,14.7\n1100,13.9,8.1\n".bytes
+}
+
+test "a file that isn't UTF-8 is refused, and the dialog keeps its earlier text" {
+  tab = open_tab("/")
+  tab.add_file("noon.csv", "text/csv", [0xb0, 0x43, 0x0a, 0x30])
+  tab.click("Import")
+  tab.type(css("#readings-text"), "350,24.5,17")
+  tab.type(css("input[type=file]"), "noon.csv")
+  expect becomes_true(5s, () => tab.is_visible("That file couldn't be read as text."))
+  expect tab.value(css("#readings-text")) == "350,24.5,17"
+  tab.click("Cancel")
+  expect tab.is_disabled("Undo")
 }

@@ -4,7 +4,7 @@ import ./mixing { mix }
 import ./profile { Height, Temperature }
 import ./readings_text { write_readings }
 import ./samples { Sample }
-import ./screen { download, enter, enter_high, figure, headline, middle_of, open_phone, reading }
+import ./screen { download, enter, enter_high, figure, headline, middle_of, mixed_depth, open_phone, reading }
 
 with test_tabs
 
@@ -48,6 +48,19 @@ test "after a high is typed, Remove takes no other level" {
   expect reading(tab, "Temperature at 0 m") == "42.0 °C"
   left = download(tab)
   for altitude in altitudes { expect left.contains(altitude) or altitude == "\n2560," }
+}
+
+test "after a high is typed, a click on Lift lifts that afternoon, as a second step to undo" {
+  tab = open_tab("/")
+  morning = download(tab)
+  tab.type("Afternoon high in °C", "34")
+  tab.click("Lift 100 m")
+  expect mixed_depth(tab) == "Not mixed" and figure(tab, "lid") == "26 J/kg"
+  expect reading(tab, "Height of level 4") == "1,727 m"
+  tab.click("Undo")
+  expect mixed_depth(tab) == "Mixed up to 1,627 m" and figure(tab, "lid") == "39 J/kg"
+  tab.click("Undo")
+  expect download(tab) == morning and tab.is_disabled("Undo")
 }
 
 type Control = height | temperature | dew_point | add | remove | dot | grip

@@ -38,6 +38,13 @@ test "an entry that isn't a temperature changes nothing" {
   }
 }
 
+test "a height that's typed with decimals changes nothing" {
+  tab = open_tab("/")
+  enter(tab, "Level 1 height", "500.0")
+  tab.press("tab")
+  expect row(tab, 1) == "400,22.4,18.8" and tab.is_disabled("Undo")
+}
+
 test "restoring brings back every reading after levels are added, removed, moved and changed" {
   tab = open_tab("/")
   original = rows(tab)

@@ -50,6 +50,17 @@ test "the top is unknown for a bubble that's still dry, or still coasting, where
   }
 }
 
+test "a bubble that's still dry where the readings end has no cloud base, lid or cloud" {
+  tab = open_tab("/")
+  import_readings(tab, "0,30,0\n500,20,0")
+  expect verdict(tab)
+    == ["It keeps climbing", "The bubble is still dry and rising at 500 m, where the readings end."]
+  expect figure(tab, "cloud_base") == "Unknown"
+  expect note(tab, "cloud_base") == "Above the highest reading"
+  expect figure(tab, "lid") == "–" and note(tab, "lid") == "There's no rising energy to hold down"
+  expect tab.texts(css("#sky .unknown")) == ["?"] and tab.count(css("#sky :is(.cloud, .fog)")) == 0
+}
+
 test "a bubble that saturates just where the readings end isn't called dry" {
   tab = open_tab("/")
   import_readings(tab, "0,30,20\n1260,15,0")

@@ -1,6 +1,6 @@
 // Work that's kept in the browser, and what happens when it can't be saved or read.
 import test_tabs { css, open_tab }
-import ./screen { download, import_readings, mixed_depth, reading }
+import ./screen { download, enter_high, import_readings, mixed_depth, reading }
 
 with test_tabs
 
@@ -33,6 +33,24 @@ test "work that was saved before there was a high opens as it was left" {
   expect mixed_depth(tab) == "Not mixed" and tab.value("Afternoon high in °C") == "31.0"
   tab.click("Restore morning")
   expect reading(tab, "Temperature at 0 m") == "21.3 °C"
+}
+
+// Her own readings with a drier ground and a high. The unmixed readings are saved as "adjusted".
+const saved_with_high = `{"sounding":{"morning":{"elevation":100,"levels":[`
+  + `{"height":0,"temperature":21.3,"dew_point":14.7},`
+  + `{"height":1000,"temperature":13.9,"dew_point":8.1}]},"adjusted":{"elevation":100,"levels":[`
+  + `{"height":0,"temperature":21.3,"dew_point":12.0},`
+  + `{"height":1000,"temperature":13.9,"dew_point":8.1}]},"afternoon_high":22.5},"set_aside":[]}`
+
+test "work that was saved with a high opens as it was left, and is saved under the same names" {
+  tab = open_tab("/")
+  tab.store(:local, "desk", saved_with_high, is_heard: false)
+  tab.reload()
+  expect mixed_depth(tab) == "Mixed up to 500 m"
+  enter_high(tab, "21.3")
+  expect download(tab).lines()[1..] == ["100,21.3,12.0", "1100,13.9,8.1"]
+  tab.click("Undo")
+  expect tab.stored(:local, "desk") == saved_with_high
 }
 
 test "the page still works when nothing can be saved" {

@@ -1,5 +1,5 @@
 import test_tabs { BrowserTab, css, open_tab }
-import ./screen { drag, grid_y, number, passes_through }
+import ./screen { drag, grid_y, import_readings, number, passes_through, verdict }
 
 with test_tabs
 
@@ -26,6 +26,10 @@ test "the warmth that's needed is marked on the ground" {
   expect passes_through(open_tab("/"), ".breakthrough", 33.6, 0)
 }
 
+fn parts_drawn(tab: BrowserTab, parts: [Str]) -> Text {
+  parts.filter(part => tab.count(css("#sky .{part}")) > 0).join(" ")
+}
+
 test "each kind of day has its own sky" {
   tab = open_tab("/")
   for (day, expected) in [
@@ -33,7 +37,16 @@ test "each kind of day has its own sky" {
     ("Tropical coast", "cloud anvil"), ("Early burst", "cloud unknown"),
   ] {
     tab.type("Sounding", day)
-    drawn = ["cloud", "fog", "anvil", "unknown"].filter(part => tab.count(css("#sky .{part}")) > 0)
-    expect drawn.join(" ") == expected
+    expect parts_drawn(tab, ["cloud", "fog", "anvil", "unknown"]) == expected
   }
+}
+
+test "a low tower only rains, and a tall one has an anvil and lightning too" {
+  tab = open_tab("/")
+  import_readings(tab, "0,28,20\n1000,18,15\n4500,1,-10\n5000,20,-10\n6000,14,-20")
+  expect verdict(tab)[1]
+    == "The bubble breaks through, and its cloud towers from 1,010 m to 4,520 m."
+  expect parts_drawn(tab, ["rain", "anvil", "lightning"]) == "rain"
+  tab.type("Sounding", "Tropical coast")
+  expect parts_drawn(tab, ["rain", "anvil", "lightning"]) == "rain anvil lightning"
 }

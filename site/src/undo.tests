@@ -17,6 +17,22 @@ test "a whole drag is one step to undo, and a click is none" {
   expect reading(tab, "Temperature at 0 m") == "35.0 °C" and tab.is_disabled("Redo")
 }
 
+test "undo goes back 200 presses of an arrow key, and restoring goes back further" {
+  set_time_limit(180s)
+  tab = open_tab("/")
+  dot = "Temperature at 16,000 m"
+  tab.focus(dot)
+  for _ in 0..201 { tab.press("right") }
+  expect reading(tab, dot) == "-41.4 °C"
+
+  for _ in 0..199 { tab.press("ctrl+z") }
+  expect tab.is_enabled("Undo")
+  tab.click("Undo")
+  expect tab.is_disabled("Undo") and reading(tab, dot) == "-61.4 °C"
+  tab.click("Restore morning")
+  expect reading(tab, dot) == "-61.5 °C"
+}
+
 test "restoring can be undone" {
   tab = open_tab("/")
   tab.type("Surface temperature", "31")
