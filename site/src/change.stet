@@ -37,31 +37,30 @@ pub fn Change.apply(self, edit desk: Desk, edit history: History) {
   }
 
   claim match self {
-    :adjust(adjusted) => desk.day == old desk.day and desk.sounding.afternoon().readings == adjusted
-    :set_high(_) =>
-      desk.day == old desk.day and desk.sounding.adjusted == old desk.sounding.adjusted
-    :restore => desk.day == old desk.day and desk.sounding.adjusted == old desk.sounding.morning
+    :adjust(shown) => desk.day == old desk.day and desk.sounding.afternoon().readings == shown
+    :set_high(_) => desk.day == old desk.day and desk.sounding.unmixed == old desk.sounding.unmixed
+    :restore => desk.day == old desk.day and desk.sounding.unmixed == old desk.sounding.morning
     :open(day) => if old desk.sounding_of(day) is some(left) {
       desk.day == day and desk.sounding == left
     }
     :open_own(readings) =>
-      desk.day is none and desk.sounding.morning == readings and desk.sounding.adjusted == readings
+      desk.day is none and desk.sounding.morning == readings and desk.sounding.unmixed == readings
     :undo => identical(desk, undone(old desk, old history))
     :redo => identical(desk, redone(old desk, old history))
   }
 
   // A high is taken as far as its range allows.
   claim if self is :set_high(high) {
-    unmixed = desk.sounding.adjusted
+    unmixed = desk.sounding.unmixed
     desk.sounding.high() == max(unmixed.levels[0].temperature, min(high, warmest_high(unmixed)))
   }
 
   // An adjustment gives her new unmixed readings, unless it changes none of those that are shown.
-  claim if self is :adjust(adjusted) {
-    if adjusted == old desk.sounding.afternoon().readings {
+  claim if self is :adjust(shown) {
+    if shown == old desk.sounding.afternoon().readings {
       desk.sounding == old desk.sounding
     } else {
-      desk.sounding.adjusted == adjusted and desk.sounding.afternoon_high is none
+      desk.sounding.unmixed == shown and desk.sounding.afternoon_high is none
     }
   }
 
@@ -75,7 +74,7 @@ pub fn Change.apply(self, edit desk: Desk, edit history: History) {
   }
 
   match self {
-    :adjust(adjusted) => history.change(edit desk, it => it.adjust(adjusted))
+    :adjust(shown) => history.change(edit desk, it => it.adjust(shown))
     :set_high(high) => history.change(edit desk, it => it.set_high(high))
     :restore => history.change(edit desk, it => it.restore())
     :open(day) => history.change(edit desk, it => it.open(day))

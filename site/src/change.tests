@@ -93,7 +93,7 @@ fn expect_same(desk: Desk, plain: Plain) {
     opened.open(day)
     expect opened.sounding.morning == morning
     unmixed = plain.unmixed(day)
-    expect opened.sounding.adjusted == unmixed
+    expect opened.sounding.unmixed == unmixed
     expect opened.sounding.afternoon().readings
       == (plain.highs.get(day).map(high => mix(unmixed, high).readings) else unmixed)
   }

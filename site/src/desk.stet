@@ -49,11 +49,11 @@ pub fn Desk.has_own(self) -> Bool {
   @day is none or @set_aside.has(none)
 }
 
-pub fn Desk.adjust(edit self, adjusted: Profile) {
-  claim @day == old @day and @sounding.afternoon().readings == adjusted
+pub fn Desk.adjust(edit self, shown: Profile) {
+  claim @day == old @day and @sounding.afternoon().readings == shown
   claim identical(@set_aside, old @set_aside)
 
-  @sounding.adjust(adjusted)
+  @sounding.adjust(shown)
 }
 
 pub fn Desk.set_high(edit self, high: Degrees) {
@@ -63,8 +63,8 @@ pub fn Desk.set_high(edit self, high: Degrees) {
 }
 
 pub fn Desk.restore(edit self) {
-  claim @day == old @day and identical(@sounding.adjusted, old @sounding.morning)
-  claim if @day is some(sample) { @sounding.adjusted == sample.readings() }
+  claim @day == old @day and identical(@sounding.unmixed, old @sounding.morning)
+  claim if @day is some(sample) { @sounding.unmixed == sample.readings() }
   claim @sounding.afternoon_high is none and @sounding.afternoon().readings == @sounding.morning
   claim identical(@set_aside, old @set_aside)
 
@@ -97,7 +97,7 @@ pub fn Desk.open(edit self, day: Day) {
 
 pub fn Desk.open_own(edit self, readings: Profile) {
   claim @day is none and identical(@sounding.morning, readings)
-  claim identical(@sounding.adjusted, readings) and @sounding.afternoon_high is none
+  claim identical(@sounding.unmixed, readings) and @sounding.afternoon_high is none
   claim every sample: Sample { @sounding_of(sample) == old @sounding_of(sample) }
 
   _ = @set_aside.swap_remove(none)

@@ -13,14 +13,14 @@ test "each day is restored to its own morning, whatever was done to the others" 
   desk.adjust(scribble)
   for sample in Sample.all {
     desk.open(sample)
-    expect desk.sounding.adjusted == scribble
+    expect desk.sounding.unmixed == scribble
     desk.restore()
-    expect desk.sounding.adjusted == sample.readings()
+    expect desk.sounding.unmixed == sample.readings()
   }
 
   desk.open(none)
   desk.restore()
-  expect desk.sounding.adjusted == own
+  expect desk.sounding.unmixed == own
 }
 
 test "her own readings can't be opened before there are any" {

@@ -23,14 +23,14 @@ pub fn Point.distance_to(self, other: Point) -> F64 { (@x - other.x).hypot(@y - 
 // `skew` degrees colder.
 pub data Frame { extent: Extent, ceiling: Height, cold_edge: F64, warm_edge: F64, skew: F64 }
 
-// Returns a frame that shows every reading of both profiles. It only grows for an adjusted reading
+// Returns a frame that fits every reading of both profiles. It only grows for a shown reading
 // that would be out of sight, so dragging within it leaves it as it is.
-pub fn Frame.around(morning: Profile, adjusted: Profile, extent: Extent) -> Frame {
-  ceiling = max(morning.highest().height, adjusted.highest().height)
+pub fn Frame.around(morning: Profile, shown: Profile, extent: Extent) -> Frame {
+  ceiling = max(morning.highest().height, shown.highest().height)
   skew = min(F64(ceiling) / 250.0, 70.0)
   var frame = Frame { extent, ceiling, cold_edge: 0.0, warm_edge: 42.0, skew }
   frame.widen_for(morning, dragging_room)
-  frame.widen_for(adjusted, 0.0)
+  frame.widen_for(shown, 0.0)
   frame
 }
 

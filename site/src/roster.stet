@@ -21,12 +21,7 @@ pub type Roster {
 pub fn Roster.new(sounding: Sounding) -> Roster {
   readings = sounding.afternoon().readings
   count = readings.levels.size
-  Roster {
-    unmixed: sounding.adjusted,
-    readings,
-    ids: List.filled_by(count, i => i),
-    next_id: count,
-  }
+  Roster { unmixed: sounding.unmixed, readings, ids: List.filled_by(count, i => i), next_id: count }
 }
 
 // The roster after one change. A level is known by its height, unless that change moved it.
@@ -34,7 +29,7 @@ pub fn Roster.following(self, sounding: Sounding) -> Roster {
   claim result.readings == sounding.afternoon().readings
 
   // After any high, an id is still the level at the same height, or else is no level at all.
-  claim if sounding.adjusted == @unmixed {
+  claim if sounding.unmixed == @unmixed {
     every i, was in @readings.levels {
       every j, now in result.readings.levels {
         (result.ids[j] == @ids[i]) == (now.height == was.height)
@@ -42,7 +37,7 @@ pub fn Roster.following(self, sounding: Sounding) -> Roster {
     }
   }
 
-  (unmixed, readings) = (sounding.adjusted, sounding.afternoon().readings)
+  (unmixed, readings) = (sounding.unmixed, sounding.afternoon().readings)
 
   // Another high makes another top, and doesn't move the old one.
   if unmixed != @unmixed and is_move(@readings, readings) {

@@ -20,6 +20,6 @@ test "a level keeps its id as others come and go, and as it's moved" {
 
 test "a level keeps its id when it's lifted or sunk to where another was, and when that's undone" {
   before = sounding_at([0, 100, 200, 300, 350])
-  after = Sounding(before.adjusted.shifted(each(Shift.all)))
+  after = Sounding(before.unmixed.shifted(each(Shift.all)))
   expect origins(before, after) == [0, 1, 2, 3, 4] and origins(after, before) == [0, 1, 2, 3, 4]
 }

@@ -47,7 +47,7 @@ pub live roster = @kept_roster.following(@preview)
 pub live forecast = Forecast(@profile)
 
 // Trying a high leaves these readings as they are, so it doesn't repeat the search.
-pub live unmixed = @preview.adjusted
+pub live unmixed = @preview.unmixed
 pub live high_needed = breakthrough.high_needed(@unmixed)
 
 pub live held: Handle? = @drag?.gesture.handle()
