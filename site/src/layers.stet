@@ -8,12 +8,17 @@ pub const least_warmth = 1.0
 
 pub type Kind = warm_and_dry | warm_in_cloud | cold
 
+// Whether a layer of this kind, with this much energy, is warm cloud that's more than slight.
+pub fn Kind.has_rising_energy(self, energy: F64) -> Bool {
+  self == :warm_in_cloud and energy >= least_warmth
+}
+
 // `energy` is in joules per kilogram, and is negative in a cold layer.
 pub data Layer { kind: Kind, path: List<Parcel>, energy: F64 }
 
 pub fn Layer.top(self) -> Height { @path[@path.size - 1].height }
 
-pub fn Layer.has_rising_energy(self) -> Bool { @kind == :warm_in_cloud and @energy >= least_warmth }
+pub fn Layer.has_rising_energy(self) -> Bool { @kind.has_rising_energy(@energy) }
 
 pub fn layers_of(path: [Parcel]) -> List<Layer> {
   claim every layer in result { layer.path.size >= 2 }
@@ -33,7 +38,7 @@ pub fn layers_of(path: [Parcel]) -> List<Layer> {
   layers
 }
 
-table kind_of(is_warm: Bool, is_saturated: Bool) -> Kind {
+pub table kind_of(is_warm: Bool, is_saturated: Bool) -> Kind {
   true  | true  => :warm_in_cloud
   true  | false => :warm_and_dry
   false | _     => :cold
