@@ -4,6 +4,7 @@ import ./wording { Figure }
 
 pub view Report() {
   verdict = wording.verdict(state.forecast)
+  surface = state.profile.surface().temperature
 
   <section class="panel" aria-label="Forecast">
     <div class="verdict" class.stormy={state.forecast.fate.breaks_through()}>
@@ -14,15 +15,10 @@ pub view Report() {
       for figure in Figure.all {
         <div id="figure-{figure.name}">
           <dt>{figure.label}</dt>
-          <dd class="value">{figure.value(state.forecast)}</dd>
-          <dd class="note">{figure.note(state.forecast, state.profile.surface().temperature)}</dd>
+          <dd class="value">{figure.value(state.forecast, state.high_needed)}</dd>
+          <dd class="note">{figure.note(state.forecast, state.high_needed, surface)}</dd>
         </div>
       }
-      <div id="figure-high">
-        <dt>"Afternoon high to break through"</dt>
-        <dd class="value">{wording.high_value(state.high_needed)}</dd>
-        <dd class="note">{wording.high_note(state.high_needed)}</dd>
-      </div>
     </dl>
   </section>
 }

@@ -38,9 +38,8 @@ test high_needed_by {
 
 test "each sample's forecast is put into its headline and figures" {
   sample = each(Sample.all)
-  morning = Forecast(sample.readings())
-  figures =
-    Figure.all.map(figure => figure.value(morning)) + [wording.high_value(high_needed_by(sample))]
+  (morning, high) = (Forecast(sample.readings()), high_needed_by(sample))
+  figures = Figure.all.map(figure => figure.value(morning, high))
   expect wording.verdict(morning).headline == headline_of(sample)
   expect figures.join("; ") == figures_of(sample)
 }

@@ -12,6 +12,7 @@ pub table Figure | label: Str {
   rising_energy  | "Rising energy"
   lid            | "Lid strength"
   warmth         | "Surface warmth to break through"
+  high           | "Afternoon high to break through"
 }
 
 // A height that was worked out is only good to about ten meters.
@@ -75,7 +76,8 @@ pub fn verdict(forecast: Forecast) -> Verdict {
   Verdict { headline, detail }
 }
 
-pub fn Figure.value(self, forecast: Forecast) -> Text {
+// `forecast` is of the readings that are shown, and `high_needed` is of the unmixed ones.
+pub fn Figure.value(self, forecast: Forecast, high_needed: HighNeeded) -> Text {
   claim if self == :cloud_top { (result == "Unknown") == (forecast.cloud_top == :unknown) }
   claim if self == :cloud_top and forecast.cloud_top is :at(top) { result == meters(top) }
 
@@ -100,11 +102,16 @@ pub fn Figure.value(self, forecast: Forecast) -> Text {
     } else {
       "Over {hottest} °C"
     }
+    :high => match high_needed {
+      :no_warming(high) | :mixed_to(high) => "{high} °C"
+      :over_hottest => "Over {hottest} °C"
+      :unknown => "Unknown"
+    }
   }
 }
 
 // The line under a figure. `surface` is the temperature at the ground.
-pub fn Figure.note(self, forecast: Forecast, surface: Temperature) -> Text {
+pub fn Figure.note(self, forecast: Forecast, high_needed: HighNeeded, surface: Temperature) -> Text {
   // It offers no height in place of a top that's above the readings.
   claim if self == :cloud_top and forecast.is_buoyant_at_top() {
     result is "Still buoyant at the highest reading"
@@ -124,6 +131,8 @@ pub fn Figure.note(self, forecast: Forecast, surface: Temperature) -> Text {
     :lid if forecast.lid_energy is none => "There's no rising energy to hold down"
     :lid => "The cold area that's in the way (CIN)"
     :warmth => warmth_note(forecast.warmth_needed, surface)
+    :high if high_needed is :no_warming(_) => "No warming needed"
+    :high => "With the lowest air mixed"
   }
 }
 
@@ -161,18 +170,6 @@ fn warmth_note(warmth_needed: Temperature?, surface: Temperature) -> Text {
   } else {
     "Reached: {surface - needed}° cooler than it is now"
   }
-}
-
-pub fn high_value(needed: HighNeeded) -> Text {
-  match needed {
-    :no_warming(high) | :mixed_to(high) => "{high} °C"
-    :over_hottest => "Over {hottest} °C"
-    :unknown => "Unknown"
-  }
-}
-
-pub fn high_note(needed: HighNeeded) -> Text {
-  if needed is :no_warming(_) { "No warming needed" } else { "With the lowest air mixed" }
 }
 
 pub fn describe_bubble(parcel: Parcel) -> Text {
