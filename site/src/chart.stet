@@ -2,7 +2,7 @@ import page
 import ./field { finish_entry }
 import ./frame { Extent, Frame, Point }
 import ./handle { handle_near }
-import ./handles { Handles, handle_id }
+import ./handles { Handles, element_id }
 import ./plot { Plot }
 import ./state
 
@@ -24,18 +24,18 @@ task follow_picture {
 
 fn take_hold(pointer_id: Int, press: Point) {
   (roster, seen_frame) = copy @seen
-  pressed = handle_near(press, roster.readings, seen_frame)
+  pressed = handle_near(press, roster, seen_frame)
 
   // A finger that only scrolls the page leaves her typing alone.
   if pressed is not none or state.tool != :move { await finish_entry() }
-  state.begin_drag(pointer_id, press, pressed, roster, @frame)
+  state.begin_drag(pointer_id, press, pressed, @frame)
 }
 
 fn point_of(pointer: PointerEvent) -> Point { Point { x: pointer.x, y: pointer.y } }
 
 // The handle keeps the focus, so that the arrow keys can finish what the drag began.
 fn let_go(pointer_id: Int) {
-  if state.held is some(handle) { Window.focus("{handle_id(handle)}") }
+  if state.held is some(handle) { Window.focus("{element_id(handle)}") }
   state.finish_drag(pointer_id)
 }
 

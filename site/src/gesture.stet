@@ -2,6 +2,7 @@
 import ./frame { Frame, Point }
 import ./handle { Handle }
 import ./profile { Curve, Profile }
+import ./roster { LevelId, Roster }
 
 // Two dots that are this many pixels apart look like one.
 const overlap = 4.0
@@ -19,32 +20,32 @@ pub table Tool     | label: Str         | pencil: Curve? {
 type Hold =
   | handle(Handle)
   // When a level's dots overlap, the first move says which was meant.
-  | either_dot(index: Size)
+  | either_dot(LevelId)
   | pencil(curve: Curve, tip: Point)
 
 pub type Gesture {
   hold: Hold,
   frame: Frame,
   press: Point,
-  before: Profile,
+  before: Roster,
   pub readonly draft: Profile,
 }
 
-// Returns none if there's nothing to drag there.
+// Returns none if there's nothing to drag there, or the pressed handle's level has gone.
 pub fn Gesture.begin(
   tool: Tool,
   press: Point,
   pressed: Handle?,
-  profile: Profile,
+  roster: Roster,
   frame: Frame,
 ) -> Gesture? {
   hold: Hold = if tool.pencil is some(curve) {
-    :pencil(curve, snap_to_level(press, profile, frame))
+    :pencil(curve, snap_to_level(press, roster.readings, frame))
   } else {
-    hold_of(try pressed, profile, frame)
+    try hold_of(try pressed, roster, frame)
   }
 
-  Gesture { hold, frame, press, before: profile, draft: profile }
+  Gesture { hold, frame, press, before: roster, draft: roster.readings }
 }
 
 fn snap_to_level(press: Point, profile: Profile, frame: Frame) -> Point {
@@ -52,10 +53,14 @@ fn snap_to_level(press: Point, profile: Profile, frame: Frame) -> Point {
   if nearest is some(y) and (y - press.y).abs() <= snap { Point { ..press, y } } else { press }
 }
 
-fn hold_of(handle: Handle, profile: Profile, frame: Frame) -> Hold {
-  level = profile.levels[handle.index()]
+fn hold_of(handle: Handle, roster: Roster, frame: Frame) -> Hold? {
+  level = roster.readings.levels[try roster.ids.find(handle.level_id)]
   gap = frame.point_of(level, :temperature).distance_to(frame.point_of(level, :dew_point))
-  if handle is :dot(index, _) and gap < overlap { :either_dot(index) } else { :handle(handle) }
+  if handle.part is :dot(_) and gap < overlap {
+    :either_dot(handle.level_id)
+  } else {
+    :handle(handle)
+  }
 }
 
 pub fn Gesture.handle(self) -> Handle? {
@@ -63,8 +68,9 @@ pub fn Gesture.handle(self) -> Handle? {
 }
 
 pub fn Gesture.move_to(edit self, pointer: Point) {
-  if @hold is :either_dot(index) and (pointer.x - @press.x).abs() >= overlap {
-    @hold = :handle(:dot(index, if pointer.x > @press.x { :temperature } else { :dew_point }))
+  if @hold is :either_dot(level_id) and (pointer.x - @press.x).abs() >= overlap {
+    curve: Curve = if pointer.x > @press.x { :temperature } else { :dew_point }
+    @hold = :handle(Handle { level_id, part: :dot(curve) })
   }
 
   match copy @hold {
@@ -76,7 +82,7 @@ pub fn Gesture.move_to(edit self, pointer: Point) {
 
 // Each level that the stroke crosses takes the temperature at the crossing.
 fn Gesture.draw(edit self, curve: Curve, from: Point, to: Point) {
-  for index, level in copy @before.levels {
+  for index, level in copy @before.readings.levels {
     y = @frame.y(level.height)
     if not (min(from.y, to.y) <= y <= max(from.y, to.y)) { continue }
     share = if from.y == to.y { 1.0 } else { (y - from.y) / (to.y - from.y) }
@@ -92,18 +98,19 @@ fn Gesture.draw(edit self, curve: Curve, from: Point, to: Point) {
 // Each move starts again from the profile as it was, so a dew point that the temperature pushed
 // aside springs back. A handle moves as far as the pointer has, and doesn't jump to it.
 fn Gesture.drag(edit self, handle: Handle, pointer: Point) {
-  start = handle.point(@before, @frame)
+  index = @before.ids.find(handle.level_id) else panic("the drag began on one of these levels")
+  level = @before.readings.levels[index]
+  start = handle.part.point(level, @frame)
   (dx, dy) = (pointer.x - @press.x, pointer.y - @press.y)
-  level = @before.levels[handle.index()]
-  @draft = @before
+  @draft = @before.readings
 
   // The chart's margin, or a height's rounding, could otherwise move a handle the wrong way.
-  match handle {
-    :dot(index, curve) => if dx != 0.0 {
+  match handle.part {
+    :dot(curve) => if dx != 0.0 {
       (was, found) = (level.value(curve), @frame.temperature_at(start.x + dx, level.height))
       @draft.set(index, curve, if dx > 0.0 { max(was, found) } else { min(was, found) })
     }
-    :grip(index) => if dy != 0.0 {
+    :grip => if dy != 0.0 {
       (was, found) = (level.height, @frame.height_at(start.y + dy))
       @draft.move(index, if dy < 0.0 { max(was, found) } else { min(was, found) })
     }

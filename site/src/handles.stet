@@ -1,42 +1,42 @@
 // The dots and grips over the chart. Each is a slider, so the keyboard can move it too.
-import ./frame { Frame }
-import ./handle { Handle, handles_of }
-import ./profile { Level, Profile, coldest, hottest, to_float }
+import ./frame { Frame, Point }
+import ./handle { Handle, Part, parts_of }
+import ./profile { Profile, coldest, hottest, to_float }
 import ./state
 
-pub fn handle_id(handle: Handle) -> HtmlName {
-  match handle {
-    :dot(index, curve) => "dot-{curve.name}-{index}"
-    :grip(index) => "grip-{index}"
+pub fn element_id(handle: Handle) -> HtmlName {
+  match handle.part {
+    :dot(curve) => "dot-{curve.name}-{handle.level_id}"
+    :grip => "grip-{handle.level_id}"
   }
-}
-
-// A handle stays with its level, and so does the focus.
-fn key_of(handle: Handle) -> Text {
-  id = state.roster.ids[handle.index()]
-  if handle is :dot(_, curve) { "{curve.name}-{id}" } else { "grip-{id}" }
 }
 
 pub view Handles(frame: Frame) {
-  for handle in handles_of(state.profile) key key_of(handle) {
-    <Slider handle={handle} profile={state.profile} frame={frame}/>
+  for index, level_id in state.roster.ids key level_id {
+    for i, part in parts_of(state.profile, index) key i {
+      <ChartHandle
+        handle={Handle { level_id, part }}
+        point={part.point(state.profile.levels[index], frame)}
+        description={describe(part, state.profile, index)}
+      />
+    }
   }
 }
 
-// What a slider says of itself.
+// What a handle says of itself.
 data Description { label: Text, text: Text, value: F64, low: F64, high: F64 }
 
-fn describe(handle: Handle, profile: Profile) -> Description {
-  level = profile.levels[handle.index()]
-  match handle {
-    :dot(_, curve) => Description {
+fn describe(part: Part, profile: Profile, index: Size) -> Description {
+  level = profile.levels[index]
+  match part {
+    :dot(curve) => Description {
       label: "{curve.label} at {level.height.with_commas()} m",
       text: "{level.value(curve)} °C",
       value: to_float(level.value(curve)),
       low: to_float(coldest),
       high: to_float(if curve == :dew_point { level.temperature } else { hottest }),
     }
-    :grip(index) => Description {
+    :grip => Description {
       label: "Height of level {index}",
       text: "{level.height.with_commas()} m",
       value: F64(level.height),
@@ -46,7 +46,7 @@ fn describe(handle: Handle, profile: Profile) -> Description {
   }
 }
 
-view Slider(handle: Handle, profile: Profile, frame: Frame) {
+view ChartHandle(handle: Handle, point: Point, description: Description) {
   fn press(key: KeyEvent) {
     if key.ctrl or key.alt or key.meta { return }
     direction = match key.key {
@@ -56,15 +56,13 @@ view Slider(handle: Handle, profile: Profile, frame: Frame) {
     }
 
     key.prevent_default()
-    state.nudge(handle, if key.shift { direction * 10 } else { direction })
+    steps = if key.shift { direction * 10 } else { direction }
+    state.adjust_level(handle.level_id, (it, index) => handle.part.nudge(edit it, index, steps))
   }
 
-  point = handle.point(profile, frame)
-  description = describe(handle, profile)
-
   <div
-    id={handle_id(handle)}
-    class={if handle is :dot(_, curve) { "dot curve-{curve.name}" } else { "grip" }}
+    id={element_id(handle)}
+    class={if handle.part is :dot(curve) { "dot curve-{curve.name}" } else { "grip" }}
     class.held={state.held == handle}
     style.left="{point.x}px"
     style.top="{point.y}px"

@@ -4,7 +4,9 @@ import ./mixing { mix }
 import ./profile { Height, Temperature }
 import ./readings_text { write_readings }
 import ./samples { Sample }
-import ./screen { download, enter, enter_high, figure, headline, middle_of, mixed_depth, open_phone, reading }
+import ./screen {
+  download, enter, enter_high, figure, headline, middle_of, mixed_depth, open_phone, reading,
+}
 
 with test_tabs
 

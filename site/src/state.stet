@@ -8,7 +8,7 @@ import ./forecast { Forecast }
 import ./frame { Frame, Point }
 import ./gesture { Gesture, Tool }
 import ./handle { Handle }
-import ./profile { Curve, Degrees, Profile, Temperature, nearest_temperature, to_float }
+import ./profile { Curve, Degrees, Profile, Temperature }
 import ./roster { LevelId, Roster }
 
 data Drag { pointer_id: Int, gesture: Gesture }
@@ -109,26 +109,12 @@ pub fn open_own(readings: Profile) { make(:open_own(readings)) }
 
 pub fn restore() { make(:restore) }
 
-// A step is a tenth of a degree, or ten meters.
-pub fn nudge(handle: Handle, steps: Int) {
-  adjust_level(@roster.ids[handle.index()], (it, index) => match handle {
-    :dot(_, curve) => it.set(
-      index,
-      curve,
-      nearest_temperature(to_float(it.levels[index].value(curve)) + F64(steps) / 10.0),
-    )
-    :grip(_) => it.move(index, it.levels[index].height + steps * 10)
-  })
-}
-
 pub fn choose_tool(chosen: Tool) { @tool = chosen }
 
-// `pressed` is the handle under the pointer, among the levels that were `seen` as it went down.
-pub fn begin_drag(pointer_id: Int, press: Point, pressed: Handle?, seen: Roster, frame: Frame) {
+pub fn begin_drag(pointer_id: Int, press: Point, pressed: Handle?, frame: Frame) {
   // A second finger leaves the first one's drag alone.
   if @drag is some(drag) and drag.pointer_id != pointer_id { return }
-  handle = if pressed is some(it) { it.carried(seen, @kept_roster) } else { none }
-  @drag = Gesture.begin(@tool, press, handle, @kept_readings, frame)
+  @drag = Gesture.begin(@tool, press, pressed, @kept_roster, frame)
     .map(gesture => Drag { pointer_id, gesture })
 }
 

@@ -111,7 +111,12 @@ pub fn Figure.value(self, forecast: Forecast, high_needed: HighNeeded) -> Text {
 }
 
 // The line under a figure. `surface` is the temperature at the ground.
-pub fn Figure.note(self, forecast: Forecast, high_needed: HighNeeded, surface: Temperature) -> Text {
+pub fn Figure.note(
+  self,
+  forecast: Forecast,
+  high_needed: HighNeeded,
+  surface: Temperature,
+) -> Text {
   // It offers no height in place of a top that's above the readings.
   claim if self == :cloud_top and forecast.is_buoyant_at_top() {
     result is "Still buoyant at the highest reading"
