@@ -18,6 +18,9 @@ pub type Change =
   | undo
   | redo
 
+// What a drag or a slide would do if she let go now.
+pub type Draft = Change where it is :adjust(_) | :set_high(_)
+
 pub fn Change.apply(self, edit desk: Desk, edit history: History) {
   require history.max_steps > 0
   claim if self is not :open_own(_) | :undo | :redo {

@@ -1,4 +1,5 @@
 import page
+import ./dragging
 import ./field { finish_entry }
 import ./frame { Extent, Frame, Point }
 import ./handle { handle_near }
@@ -27,16 +28,16 @@ fn take_hold(pointer_id: Int, press: Point) {
   pressed = handle_near(press, roster, seen_frame)
 
   // A finger that only scrolls the page leaves her typing alone.
-  if pressed is not none or state.tool != :move { await finish_entry() }
-  state.begin_drag(pointer_id, press, pressed, @frame)
+  if pressed is not none or dragging.tool != :move { await finish_entry() }
+  dragging.begin(pointer_id, press, pressed, @frame)
 }
 
 fn point_of(pointer: PointerEvent) -> Point { Point { x: pointer.x, y: pointer.y } }
 
 // The handle keeps the focus, so that the arrow keys can finish what the drag began.
 fn let_go(pointer_id: Int) {
-  if state.held is some(handle) { Window.focus("{element_id(handle)}") }
-  state.finish_drag(pointer_id)
+  if dragging.held is some(handle) { Window.focus("{element_id(handle)}") }
+  dragging.finish(pointer_id)
 }
 
 pub view Chart() {
@@ -50,11 +51,11 @@ pub view Chart() {
 
   <div
     id="chart"
-    class.drawing={state.tool != :move}
+    class.drawing={dragging.tool != :move}
     on.pointerdown={if event.button == 0 { await take_hold(event.id, point_of(event)) }}
-    on.pointermove={state.continue_drag(event.id, point_of(event))}
+    on.pointermove={dragging.move_to(event.id, point_of(event))}
     on.pointerup={let_go(event.id)}
-    on.pointercancel={state.cancel_drag(event.id)}
+    on.pointercancel={dragging.cancel(event.id)}
   >
     <Plot frame={@frame}/>
     <Handles frame={@frame}/>

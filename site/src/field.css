@@ -1,5 +1,3 @@
-input[type="range"] { width: 100% }
-
 input:not([type="range"]) {
   width: 4.75rem;
   min-height: 1.75rem;

@@ -1,8 +1,6 @@
-// The two ways to give a number: by typing it, and by sliding to it.
+// A field for typing a number.
 import browser
 import ./keys
-import ./profile { Temperature, nearest_temperature, to_float }
-import ./state
 
 // A field keeps the undo keys only while it has typing to take back. Any further, and the browser's
 // undo would change the text but not the readings.
@@ -29,26 +27,4 @@ pub fn finish_entry() {
   field = document.query_selector("input:focus:not([type=range])") else return
   field.blur()
   await next_draw()
-}
-
-// `on.slide` should start a preview, which is kept when the slider is let go.
-pub view Slider(label: Str, min: F64, max: F64, degrees: Temperature, on.slide: Temperature) {
-  <input
-    type="range"
-    aria-label={label}
-    min={min}
-    max={max}
-    step="0.1"
-    value={to_float(degrees)}
-    on.pointerdown={
-      if event.button == 0 {
-        await finish_entry()
-        state.hold_slider()
-      }
-    }
-    on.pointerup={state.release_slider()}
-    on.pointercancel={state.cancel_slide()}
-    on.input={on.slide(nearest_temperature(value))}
-    on.change={state.keep_preview()}
-  />
 }

@@ -1,4 +1,5 @@
 // The dots and grips over the chart. Each is a slider, so the keyboard can move it too.
+import ./dragging
 import ./frame { Frame, Point }
 import ./handle { Handle, Part, parts_of }
 import ./profile { Profile, coldest, hottest, to_float }
@@ -63,7 +64,7 @@ view ChartHandle(handle: Handle, point: Point, description: Description) {
   <div
     id={element_id(handle)}
     class={if handle.part is :dot(curve) { "dot curve-{curve.name}" } else { "grip" }}
-    class.held={state.held == handle}
+    class.held={dragging.held == handle}
     style.left="{point.x}px"
     style.top="{point.y}px"
     role="slider"

@@ -1,8 +1,10 @@
 // The control for the afternoon high. It's under the chart, so that both are in sight on a phone.
 import widgets/toasts
-import ./field { Field, Slider }
+import ./field { Field }
 import ./mixing { warmest_high }
+import ./preview
 import ./profile { Degrees, hottest, to_float }
+import ./slider { DegreeSlider }
 import ./state
 import ./wording
 
@@ -26,7 +28,7 @@ fn enter(high: Degrees) {
 }
 
 pub view AfternoonHigh() {
-  high: Degrees = state.preview.high()
+  high: Degrees = state.previewed.high()
 
   <div class="afternoon">
     <label>
@@ -40,12 +42,12 @@ pub view AfternoonHigh() {
       />
       "°C"
     </label>
-    <Slider
+    <DegreeSlider
       label="Afternoon high"
       min={to_float(@coolest)}
       max={to_float(@warmest)}
-      degrees={state.preview.high()}
-      on.slide={state.slide_high(value)}
+      degrees={state.previewed.high()}
+      on.slide={preview.show(:slider, :set_high(value))}
     />
     <p id="mixed-depth" role="status">{wording.mixed_depth(state.afternoon.top)}</p>
   </div>

@@ -1,5 +1,6 @@
 // The shortcuts that work anywhere on the page.
 import widgets/shortcuts { Command }
+import ./preview
 import ./state
 
 type Action = undo | redo | abandon_drag
@@ -17,6 +18,6 @@ pub fn press(key: KeyEvent) {
   match pressed {
     :undo => state.step_back()
     :redo => state.step_forward()
-    :abandon_drag => state.drop_preview()
+    :abandon_drag => preview.abandon()
   }
 }

@@ -1,9 +1,10 @@
 // Controls for the air that a bubble is made of.
 import icons { Icon }
 import ./bubble
-import ./field { Slider }
 import ./frame { Frame }
-import ./profile { Curve }
+import ./preview
+import ./profile { Curve, Temperature }
+import ./slider { DegreeSlider }
 import ./state
 import ./wording
 
@@ -25,17 +26,23 @@ pub view SurfaceAir(frame: Frame) {
 
 // It covers the same temperatures as the bottom of the chart.
 view SurfaceSlider(curve: Curve, frame: Frame) {
+  fn slide(temperature: Temperature) {
+    var readings = state.kept_readings
+    readings.set(0, curve, temperature)
+    preview.show(:slider, :adjust(readings))
+  }
+
   degrees = state.profile.surface().value(curve)
   name = "Surface {curve.label.lower_ascii()}"
 
   <label class="curve-{curve.name}">
     <span>{name}<strong>"{degrees} °C"</strong></span>
-    <Slider
+    <DegreeSlider
       label={name}
       min={frame.cold_edge.floor()}
       max={frame.warm_edge.ceil()}
       degrees={degrees}
-      on.slide={state.slide_surface(curve, value)}
+      on.slide={slide(value)}
     />
   </label>
 }

@@ -1,6 +1,7 @@
 // The controls above the chart.
 import browser
 import icons { Icon }
+import ./dragging
 import ./gesture { Tool }
 import ./import_dialog { ImportDialog }
 import ./readings_text { write_readings }
@@ -68,7 +69,11 @@ pub view DownloadButton() {
 pub view ToolPicker() {
   <div class="segmented" role="group" aria-label="Tool">
     for tool in Tool.all {
-      <button class="small" aria-pressed={state.tool == tool} on.click={state.choose_tool(tool)}>
+      <button
+        class="small"
+        aria-pressed={dragging.tool == tool}
+        on.click={dragging.choose_tool(tool)}
+      >
         {tool.label}
       </button>
     }

@@ -1,0 +1,1 @@
+input[type="range"] { width: 100% }
