@@ -105,7 +105,7 @@ These are in sounding.stet, change.stet, mixing.stet and breakthrough.stet.
 
 ### Checked in other ways
 
-The compiler checks that the page saves through just one function, `state.make` (app.stet), and that only the import dialog calls `state.open_own` (package.stet). That the rest of state.stet never asks for an import is only tested.
+The compiler checks that the page saves through just one function, `saved.make` (app.stet), and that only the import dialog calls `saved.open_own` (package.stet). That the rest of saved.stet never asks for an import is only tested.
 
 Saved work is checked at run time, as it's read. If a profile breaks a rule, a high is outside its range, or a sample's morning isn't that sample's, none of it is loaded. The page warns of that, and the next change replaces it, leaving a copy in the browser's storage under `desk.unread`.
 
@@ -133,7 +133,7 @@ Undo goes back 200 steps, and each press of an arrow key is one. Tabs share one 
 
 ## The code
 
-It's in site/src. The rules are in files with no vars or views: profile, sounding and desk hold the readings, roster says which level is which, and change has all that can be done to them; air, mixing, parcel, layers, fate, breakthrough and forecast do the physics; and frame, handle and gesture do the chart's geometry. state.stet makes and saves those changes, and the views start at app.stet.
+It's in site/src. The rules are in files with no vars or views: profile, sounding and desk hold the readings, roster says which level is which, and change has all that can be done to them; air, mixing, parcel, layers, fate, breakthrough and forecast do the physics; and frame, handle and gesture do the chart's geometry. saved.stet makes and saves those changes, and the views start at app.stet.
 
 Changing a sample's readings would make saved work unreadable, so `stet check` stops that. Add a new sample instead. The same goes for narrowing the high's range.
 

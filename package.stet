@@ -5,6 +5,6 @@ limits site
   may connect to self
 
   // An import is the one change that replaces a morning's readings.
-  only site/src/import_dialog may use site/src/state.open_own
+  only site/src/import_dialog may use site/src/saved.open_own
 
 ui site/

@@ -1,7 +1,8 @@
 // The buttons that lift and sink the air aloft.
 import icons { Icon }
 import ./profile { Shift }
-import ./state
+import ./saved
+import ./shown
 import ./wording
 
 pub view AirAloft() {
@@ -10,14 +11,14 @@ pub view AirAloft() {
     for shift in Shift.all {
       <button
         class="small"
-        disabled={not state.profile.can_shift(shift)}
-        on.click={state.adjust(it => it.shift(shift))}
+        disabled={not shown.readings.can_shift(shift)}
+        on.click={saved.adjust(it => it.shift(shift))}
       >
         <Icon name={if shift == :lift { icons.arrow_up } else { icons.arrow_down }}/>{shift.label}
       </button>
     }
     <p id="room-aloft" role="status">
-      {wording.room_aloft(state.profile.has_room_to(:lift), state.profile.has_room_to(:sink))}
+      {wording.room_aloft(shown.readings.has_room_to(:lift), shown.readings.has_room_to(:sink))}
     </p>
   </div>
 }

@@ -8,16 +8,17 @@ import ./keys
 import ./readings_table { ReadingsTable }
 import ./readings_text { parse_readings }
 import ./report { Report }
+import ./saved
 import ./sky { Sky }
-import ./state
+import ./slot
 import ./surface { SurfaceAir }
 import ./toolbar { DownloadButton, ToolPicker, Toolbar }
 
 // No handler, now or later, saves a desk without going through the rules in change.stet.
-claim never uses Storage.set except [state.make]
+claim never uses Storage.set except [saved.make]
 
 // Nor does one import readings that were refused, or any but those that were read.
-claim before state.open_own(readings) { parse_readings returned readings }
+claim before saved.open_own(readings) { parse_readings returned readings }
 
 view Page() {
   <main on.keydown={keys.press(event)}>
@@ -28,7 +29,7 @@ view Page() {
       </hgroup>
       <Toolbar/>
     </header>
-    if state.is_saved_work_unreadable {
+    if slot.is_unreadable {
       <p class="alert danger" role="alert">
         "Your saved work couldn't be read. Try reloading first, since any change here will replace it."
       </p>
@@ -36,7 +37,7 @@ view Page() {
     <section class="panel" aria-label="Chart">
       <div class="caption">
         <p>
-          {state.desk.day?.story else "These are your own readings, which stay on this device."}
+          {saved.desk.day?.story else "These are your own readings, which stay on this device."}
         </p>
         <ToolPicker/>
       </div>

@@ -5,22 +5,32 @@ import ./frame { Extent, Frame, Point }
 import ./handle { handle_near }
 import ./handles { Handles, element_id }
 import ./plot { Plot }
-import ./state
+import ./preview
+import ./saved
+import ./shown
 
 // The chart is drawn in the screen's own pixels, so that its text is one size on any device.
 var extent = Extent { width: 640.0, height: 600.0 }
 
-pub live frame = Frame.around(state.sounding.morning, state.framed_readings, @extent)
+// The chart makes room for a high as it slides. It holds still for any other drag, which is
+// measured against it.
+live readings_to_fit = if preview.draft is some(:set_high(_)) {
+  shown.readings
+} else {
+  saved.readings
+}
+
+pub live frame = Frame.around(saved.sounding.morning, @readings_to_fit, @extent)
 
 // What she sees. A mouse's press ends any entry before the chart hears of it, which can move the
 // dots, so this stays behind until that press has been handled.
-var seen = (state.roster, @frame)
+var seen = (shown.roster, @frame)
 
 task follow_picture {
-  restart on state.roster, @frame
+  restart on shown.roster, @frame
 
   await sleep(0ms)
-  @seen = (state.roster, @frame)
+  @seen = (shown.roster, @frame)
 }
 
 fn take_hold(pointer_id: Int, press: Point) {

@@ -3,7 +3,7 @@ import ./frame { Frame, Point }
 import ./gesture { Gesture, Tool }
 import ./handle { Handle }
 import ./preview
-import ./state
+import ./saved
 
 data Drag { pointer_id: Int, gesture: Gesture }
 
@@ -17,7 +17,7 @@ pub fn choose_tool(chosen: Tool) { @tool = chosen }
 pub fn begin(pointer_id: Int, press: Point, pressed: Handle?, frame: Frame) {
   // A second finger leaves the first one's drag alone.
   if @drag is some(drag) and drag.pointer_id != pointer_id { return }
-  gesture = Gesture.begin(@tool, press, pressed, state.kept_roster, frame) else return abandon()
+  gesture = Gesture.begin(@tool, press, pressed, saved.roster, frame) else return abandon()
   preview.show(:chart, :adjust(gesture.draft))
   @drag = Drag { pointer_id, gesture }
 }

@@ -3,7 +3,8 @@ import ./dragging
 import ./frame { Frame, Point }
 import ./handle { Handle, Part, parts_of }
 import ./profile { Profile, coldest, hottest, to_float }
-import ./state
+import ./saved
+import ./shown
 
 pub fn element_id(handle: Handle) -> HtmlName {
   match handle.part {
@@ -13,12 +14,12 @@ pub fn element_id(handle: Handle) -> HtmlName {
 }
 
 pub view Handles(frame: Frame) {
-  for index, level_id in state.roster.ids key level_id {
-    for i, part in parts_of(state.profile, index) key i {
+  for index, level_id in shown.roster.ids key level_id {
+    for i, part in parts_of(shown.readings, index) key i {
       <ChartHandle
         handle={Handle { level_id, part }}
-        point={part.point(state.profile.levels[index], frame)}
-        description={describe(part, state.profile, index)}
+        point={part.point(shown.readings.levels[index], frame)}
+        description={describe(part, shown.readings, index)}
       />
     }
   }
@@ -58,7 +59,7 @@ view ChartHandle(handle: Handle, point: Point, description: Description) {
 
     key.prevent_default()
     steps = if key.shift { direction * 10 } else { direction }
-    state.adjust_level(handle.level_id, (it, index) => handle.part.nudge(edit it, index, steps))
+    saved.adjust_level(handle.level_id, (it, index) => handle.part.nudge(edit it, index, steps))
   }
 
   <div

@@ -4,12 +4,14 @@ import ./field { Field }
 import ./mixing { warmest_high }
 import ./preview
 import ./profile { Degrees, hottest, to_float }
+import ./saved
+import ./shown
 import ./slider { DegreeSlider }
-import ./state
+import ./slot
 import ./wording
 
-live coolest = state.unmixed.surface().temperature
-live warmest = warmest_high(state.unmixed)
+live coolest = shown.unmixed.surface().temperature
+live warmest = warmest_high(shown.unmixed)
 
 fn enter(high: Degrees) {
   if high < @coolest {
@@ -24,17 +26,17 @@ fn enter(high: Degrees) {
     )
   }
 
-  state.set_high(high)
+  saved.set_high(high)
 }
 
 pub view AfternoonHigh() {
-  high: Degrees = state.previewed.high()
+  high: Degrees = shown.sounding.high()
 
   <div class="afternoon">
     <label>
       <span>"Afternoon high"</span>
       <Field
-        key={state.outside_changes}
+        key={slot.outside_changes}
         reading="{high}"
         aria-label="Afternoon high in °C"
         value={high}
@@ -46,9 +48,9 @@ pub view AfternoonHigh() {
       label="Afternoon high"
       min={to_float(@coolest)}
       max={to_float(@warmest)}
-      degrees={state.previewed.high()}
+      degrees={shown.sounding.high()}
       on.slide={preview.show(:slider, :set_high(value))}
     />
-    <p id="mixed-depth" role="status">{wording.mixed_depth(state.afternoon.top)}</p>
+    <p id="mixed-depth" role="status">{wording.mixed_depth(shown.afternoon.top)}</p>
   </div>
 }

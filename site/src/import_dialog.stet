@@ -2,7 +2,7 @@
 import uploads
 import widgets/dialog
 import ./readings_text { parse_readings }
-import ./state
+import ./saved
 
 // This outlasts the dialog, so that closing it by mistake loses no typing.
 var text = ""
@@ -28,7 +28,7 @@ pub view ImportDialog(on.close) {
       return
     }
 
-    state.open_own(readings)
+    saved.open_own(readings)
     on.close()
   }
 
@@ -49,7 +49,7 @@ pub view ImportDialog(on.close) {
           "Give a line for each level, from the ground up. Heights are above sea level."
         </small>
       </label>
-      if state.desk.has_own() {
+      if saved.desk.has_own() {
         <p class="muted">"These replace the readings that you imported before."</p>
       }
       if @complaint != "" { <p class="alert danger" role="alert">{@complaint}</p> }

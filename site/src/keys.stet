@@ -1,7 +1,7 @@
 // The shortcuts that work anywhere on the page.
 import widgets/shortcuts { Command }
 import ./preview
-import ./state
+import ./saved
 
 type Action = undo | redo | abandon_drag
 
@@ -16,8 +16,8 @@ var listener = shortcuts.Listener()
 pub fn press(key: KeyEvent) {
   pressed = @listener.press(key, commands) else return
   match pressed {
-    :undo => state.step_back()
-    :redo => state.step_forward()
+    :undo => saved.step_back()
+    :redo => saved.step_forward()
     :abandon_drag => preview.abandon()
   }
 }

@@ -3,7 +3,8 @@ import ./bubble
 import ./frame { Frame, left, svg_points, top }
 import ./layers { Layer }
 import ./profile { Curve, Height, to_float }
-import ./state
+import ./saved
+import ./shown
 import ./wording
 
 pub view Plot(frame: Frame) {
@@ -19,7 +20,7 @@ pub view Plot(frame: Frame) {
     <TemperatureAxis frame={frame}/>
     <MixedLayer frame={frame}/>
     <g clip-path="url(#plot-area)">
-      for i, layer in state.forecast.layers key i { <Shading frame={frame} layer={layer}/> }
+      for i, layer in shown.forecast.layers key i { <Shading frame={frame} layer={layer}/> }
       <Curves frame={frame}/>
       <Bubble frame={frame}/>
     </g>
@@ -28,9 +29,9 @@ pub view Plot(frame: Frame) {
 }
 
 view MixedLayer(frame: Frame) {
-  y = frame.y(state.afternoon.top)
+  y = frame.y(shown.afternoon.top)
 
-  if state.afternoon.top > 0 {
+  if shown.afternoon.top > 0 {
     <rect
       class="mixed-layer"
       x={left}
@@ -86,17 +87,17 @@ view Curves(frame: Frame) {
   for curve in Curve.all {
     <polyline
       class="morning curve-{curve.name}"
-      points={svg_points(frame.curve(state.sounding.morning, curve))}
+      points={svg_points(frame.curve(saved.sounding.morning, curve))}
     />
   }
 
-  path = state.forecast.path.map(parcel => frame.point(parcel.temperature, parcel.height))
+  path = shown.forecast.path.map(parcel => frame.point(parcel.temperature, parcel.height))
 
   <polyline class="parcel" points={svg_points(path)}/>
   for curve in Curve.all.reversed() {
     <polyline
       class="adjusted curve-{curve.name}"
-      points={svg_points(frame.curve(state.profile, curve))}
+      points={svg_points(frame.curve(shown.readings, curve))}
     />
   }
 }
@@ -110,7 +111,7 @@ view Bubble(frame: Frame) {
 }
 
 view Markers(frame: Frame) {
-  forecast = state.forecast
+  forecast = shown.forecast
 
   if forecast.cloud_base is some(base) and base > 0 {
     <Marker frame={frame} height={base} name="base" label_offset={13.0}/>

@@ -2,8 +2,8 @@
 // that's interrupted changes nothing.
 import ./change { Draft }
 import ./dragging
+import ./saved
 import ./slider
-import ./state
 
 pub type Source = chart | slider
 
@@ -18,7 +18,7 @@ pub fn show(source: Source, change: Draft) { @drafts[source] = change }
 pub fn cancel(source: Source) { _ = @drafts.swap_remove(source) }
 
 pub fn keep() {
-  if @draft is some(change) { state.keep(change) }
+  if @draft is some(change) { saved.keep(change) }
 }
 
 // Escape does this, and so does any change to the desk, since a draft is of the desk as it was.

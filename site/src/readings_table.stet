@@ -6,7 +6,9 @@ import widgets/toasts
 import ./field { Field }
 import ./profile { Curve, Height, Level, Temperature }
 import ./roster { LevelId }
-import ./state
+import ./saved
+import ./shown
+import ./slot
 
 data Row { id: LevelId, index: Size, level: Level }
 Row is fields.Fields
@@ -25,10 +27,10 @@ fn own_column(name: Str, label: Str) -> data_table.Column {
 
 // The highest level comes first, as on the chart.
 live rows = List
-  .filled_by(state.profile.levels.size, index => Row {
-    id: state.roster.ids[index],
+  .filled_by(shown.readings.levels.size, index => Row {
+    id: shown.roster.ids[index],
     index,
-    level: state.profile.levels[index],
+    level: shown.readings.levels[index],
   })
   .reversed()
 
@@ -56,7 +58,7 @@ pub view ReadingsTable() {
 
 view HeightField(row: Row) {
   fn enter(height: Height) {
-    state.adjust_level(row.id, (it, index) => {
+    saved.adjust_level(row.id, (it, index) => {
       it.move(index, height)
       if it.levels[index].height != height {
         toasts.show("A level has to stay between its neighbors.")
@@ -65,11 +67,11 @@ view HeightField(row: Row) {
   }
 
   <Field
-    key={state.outside_changes}
+    key={slot.outside_changes}
     reading="{row.level.height}"
     inputmode="numeric"
     aria-label="Level {row.index} height"
-    disabled={not state.profile.is_inner(row.index)}
+    disabled={not shown.readings.is_inner(row.index)}
     value={row.level.height}
     on.change={enter(value)}
   />
@@ -77,7 +79,7 @@ view HeightField(row: Row) {
 
 view CurveField(row: Row, curve: Curve) {
   fn enter(degrees: Temperature) {
-    state.adjust_level(row.id, (it, index) => {
+    saved.adjust_level(row.id, (it, index) => {
       it.set(index, curve, degrees)
       if it.levels[index].value(curve) != degrees {
         toasts.show("The dew point can't be above the temperature.")
@@ -86,10 +88,10 @@ view CurveField(row: Row, curve: Curve) {
   }
 
   current = row.level.value(curve)
-  original = state.sounding.morning.levels.first_where(level => level.height == row.level.height)
+  original = saved.sounding.morning.levels.first_where(level => level.height == row.level.height)
 
   <Field
-    key={state.outside_changes}
+    key={slot.outside_changes}
     reading="{current}"
     aria-label="Level {row.index} {curve.label.lower_ascii()}"
     value={current}
@@ -101,7 +103,7 @@ view CurveField(row: Row, curve: Curve) {
 }
 
 view BubbleTemperature(height: Height) {
-  parcel = state.forecast.parcel_at(height)
+  parcel = shown.forecast.parcel_at(height)
 
   <span class="bubble" class.warm={parcel.excess() > 0.0} class.cold={parcel.excess() < 0.0}>
     "{parcel.temperature.round_to(1).to_fixed(1)}"
@@ -111,22 +113,22 @@ view BubbleTemperature(height: Height) {
 view RowButtons(row: Row) {
   place = "{row.level.height.with_commas()} m"
 
-  if state.profile.has_room_above(row.index) {
+  if shown.readings.has_room_above(row.index) {
     <button
       class="icon ghost small"
       aria-label="Add a level above {place}"
       data-tip="Add a level above"
-      on.click={state.adjust_level(row.id, (it, index) => it.add_above(index))}
+      on.click={saved.adjust_level(row.id, (it, index) => it.add_above(index))}
     >
       <Icon name={icons.plus}/>
     </button>
   }
-  if state.profile.is_inner(row.index) {
+  if shown.readings.is_inner(row.index) {
     <button
       class="icon ghost small"
       aria-label="Remove the level at {place}"
       data-tip="Remove this level"
-      on.click={state.adjust_level(row.id, (it, index) => it.remove(index))}
+      on.click={saved.adjust_level(row.id, (it, index) => it.remove(index))}
     >
       <Icon name={icons.trash_2}/>
     </button>

@@ -5,7 +5,7 @@ import ./cloud
 import ./fate { Fate }
 import ./frame { Frame }
 import ./profile { Height }
-import ./state
+import ./shown
 
 // A tower that ends above this height spreads into an anvil, and is drawn as a thunderstorm.
 const storm_height = 7000
@@ -21,7 +21,7 @@ pub view Sky(frame: Frame) {
     })
   }
 
-  fate = state.forecast.fate
+  fate = shown.forecast.fate
 
   <div id="sky" class.stormy={fate is :towers(_, _) | :escapes(some(_), _)}>
     <svg viewBox="0 0 {@width} {frame.extent.height}" role="img" aria-label="The sky">
@@ -29,7 +29,7 @@ pub view Sky(frame: Frame) {
       <circle class="sun" cx={@width * 0.8} cy="50" r={@width * 0.3} fill="url(#sunlight)"/>
       <Hills ground={frame.bottom()}/>
       <Weather frame={frame} fate={fate} reached={bubble.parcel.height}/>
-      if state.forecast.cloud_top == :unknown {
+      if shown.forecast.cloud_top == :unknown {
         <text class="unknown" x={@middle} y="72">"?"</text>
       }
       <rect class="ground" y={frame.bottom()} width={@width} height="40"/>

@@ -4,8 +4,9 @@ import ./bubble
 import ./frame { Frame }
 import ./preview
 import ./profile { Curve, Temperature }
+import ./saved
+import ./shown
 import ./slider { DegreeSlider }
-import ./state
 import ./wording
 
 // On a phone, the chart may have been scrolled out of sight.
@@ -27,12 +28,12 @@ pub view SurfaceAir(frame: Frame) {
 // It covers the same temperatures as the bottom of the chart.
 view SurfaceSlider(curve: Curve, frame: Frame) {
   fn slide(temperature: Temperature) {
-    var readings = state.kept_readings
+    var readings = saved.readings
     readings.set(0, curve, temperature)
     preview.show(:slider, :adjust(readings))
   }
 
-  degrees = state.profile.surface().value(curve)
+  degrees = shown.readings.surface().value(curve)
   name = "Surface {curve.label.lower_ascii()}"
 
   <label class="curve-{curve.name}">

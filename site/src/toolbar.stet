@@ -6,7 +6,8 @@ import ./gesture { Tool }
 import ./import_dialog { ImportDialog }
 import ./readings_text { write_readings }
 import ./samples { Sample }
-import ./state
+import ./saved
+import ./shown
 
 pub view Toolbar() {
   <div class="row toolbar">
@@ -16,8 +17,8 @@ pub view Toolbar() {
       class="icon"
       aria-label="Undo"
       data-tip="Undo"
-      disabled={not state.history.can_undo()}
-      on.click={state.step_back()}
+      disabled={not saved.history.can_undo()}
+      on.click={saved.step_back()}
     >
       <Icon name={icons.undo_2}/>
     </button>
@@ -25,15 +26,15 @@ pub view Toolbar() {
       class="icon"
       aria-label="Redo"
       data-tip="Redo"
-      disabled={not state.history.can_redo()}
-      on.click={state.step_forward()}
+      disabled={not saved.history.can_redo()}
+      on.click={saved.step_forward()}
     >
       <Icon name={icons.redo_2}/>
     </button>
     <button
       aria-label="Restore morning"
-      disabled={not state.sounding.is_adjusted()}
-      on.click={state.restore()}
+      disabled={not saved.sounding.is_adjusted()}
+      on.click={saved.restore()}
     >
       <Icon name={icons.sunrise} class="wide-only"/>
       <span>"Restore"<span class="wide-only">" morning"</span></span>
@@ -42,9 +43,9 @@ pub view Toolbar() {
 }
 
 view DayPicker() {
-  <select aria-label="Sounding" value={state.desk.day} on.change={state.open(value)}>
+  <select aria-label="Sounding" value={saved.desk.day} on.change={saved.open(value)}>
     for sample in Sample.all { <option value={sample.name}>{sample.title}</option> }
-    if state.desk.has_own() { <option value="">"Your readings"</option> }
+    if saved.desk.has_own() { <option value="">"Your readings"</option> }
   </select>
 }
 
@@ -60,7 +61,7 @@ view ImportButton() {
 pub view DownloadButton() {
   <button
     class="small end"
-    on.click={Files.download(File([write_readings(state.profile)], "sounding.csv"))}
+    on.click={Files.download(File([write_readings(shown.readings)], "sounding.csv"))}
   >
     <Icon name={icons.download}/>"Download"
   </button>
