@@ -2,6 +2,7 @@ import widgets/toasts
 import widgets/tooltips
 import ./aloft { AirAloft }
 import ./chart { Chart, Legend }
+import ./framing
 import ./guide { Guide }
 import ./high { AfternoonHigh }
 import ./keys
@@ -41,12 +42,12 @@ view Page() {
         </p>
         <ToolPicker/>
       </div>
-      <div class="stage"><Chart/><Sky frame={chart.frame}/></div>
+      <div class="stage"><Chart/><Sky frame={framing.frame}/></div>
       <AfternoonHigh/>
       <AirAloft/>
       <Legend/>
     </section>
-    <div class="sidebar"><Report/><SurfaceAir frame={chart.frame}/></div>
+    <div class="sidebar"><Report/><SurfaceAir frame={framing.frame}/></div>
     <section class="panel" aria-labelledby="readings-title">
       <div class="caption"><h2 id="readings-title">"The readings"</h2><DownloadButton/></div>
       <ReadingsTable/>

@@ -1,5 +1,4 @@
 // A field for typing a number.
-import browser
 import ./keys
 
 // A field keeps the undo keys only while it has typing to take back. Any further, and the browser's
@@ -19,12 +18,4 @@ pub view Field(reading: Str, ...input) {
     on.change={@entered = none}
     on.keydown={press(event, value)}
   />
-}
-
-// A mouse's press ends an entry by taking the focus, but a finger's slide doesn't. So a slide or a
-// drag awaits this first, or the entry would be made after it. No input comes during the wait.
-pub fn finish_entry() {
-  field = document.query_selector("input:focus:not([type=range])") else return
-  field.blur()
-  await next_draw()
 }

@@ -2,11 +2,11 @@
 import widgets/toasts
 import ./field { Field }
 import ./mixing { warmest_high }
-import ./preview
 import ./profile { Degrees, hottest, to_float }
 import ./saved
 import ./shown
 import ./slider { DegreeSlider }
+import ./sliding
 import ./slot
 import ./wording
 
@@ -49,7 +49,7 @@ pub view AfternoonHigh() {
       min={to_float(@coolest)}
       max={to_float(@warmest)}
       degrees={shown.sounding.high()}
-      on.slide={preview.show(:slider, :set_high(value))}
+      on.slide={sliding.move_to(:set_high(value))}
     />
     <p id="mixed-depth" role="status">{wording.mixed_depth(shown.afternoon.top)}</p>
   </div>

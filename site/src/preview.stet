@@ -3,7 +3,7 @@
 import ./change { Draft }
 import ./dragging
 import ./saved
-import ./slider
+import ./sliding
 
 pub type Source = chart | slider
 
@@ -24,5 +24,5 @@ pub fn keep() {
 // Escape does this, and so does any change to the desk, since a draft is of the desk as it was.
 pub fn abandon() {
   dragging.abandon()
-  slider.abandon()
+  sliding.abandon()
 }

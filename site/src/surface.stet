@@ -2,11 +2,11 @@
 import icons { Icon }
 import ./bubble
 import ./frame { Frame }
-import ./preview
 import ./profile { Curve, Temperature }
 import ./saved
 import ./shown
 import ./slider { DegreeSlider }
+import ./sliding
 import ./wording
 
 // On a phone, the chart may have been scrolled out of sight.
@@ -30,7 +30,7 @@ view SurfaceSlider(curve: Curve, frame: Frame) {
   fn slide(temperature: Temperature) {
     var readings = saved.readings
     readings.set(0, curve, temperature)
-    preview.show(:slider, :adjust(readings))
+    sliding.move_to(:adjust(readings))
   }
 
   degrees = shown.readings.surface().value(curve)
