@@ -23,6 +23,8 @@ pub type Draft = Change where it is :adjust(_) | :set_high(_)
 
 pub fn Change.apply(self, edit desk: Desk, edit history: History) {
   require history.max_steps > 0
+
+  // No adjustment, high, restoring or change of day alters any day's morning.
   claim if self is not :open_own(_) | :undo | :redo {
     every day: Day {
       desk.sounding_of(day)?.morning == old desk.sounding_of(day)?.morning
@@ -39,36 +41,33 @@ pub fn Change.apply(self, edit desk: Desk, edit history: History) {
     }
   }
 
+  // All that each kind of change does to the open day.
   claim match self {
-    :adjust(shown) => desk.day == old desk.day and desk.sounding.afternoon().readings == shown
-    :set_high(_) => desk.day == old desk.day and desk.sounding.unmixed == old desk.sounding.unmixed
-    :restore => desk.day == old desk.day and desk.sounding.unmixed == old desk.sounding.morning
+    // An adjustment gives her new unmixed readings, unless it changes none of those that are shown.
+    :adjust(shown) => desk.day == old desk.day
+      and desk.sounding.afternoon().readings == shown
+      and if shown == old desk.sounding.afternoon().readings {
+        desk.sounding == old desk.sounding
+      } else {
+        desk.sounding.unmixed == shown and desk.sounding.afternoon_high is none
+      }
+
+    // A high leaves the unmixed readings alone, and is taken as far as its range allows.
+    :set_high(high) => {
+      unmixed = old desk.sounding.unmixed
+      desk.day == old desk.day
+        and desk.sounding.unmixed == unmixed
+        and desk.sounding.high()
+          == max(unmixed.levels[0].temperature, min(high, warmest_high(unmixed)))
+    }
+
+    :restore => desk.day == old desk.day and is_morning(desk.sounding, old desk.sounding.morning)
+    :open_own(readings) => desk.day is none and is_morning(desk.sounding, readings)
     :open(day) => if old desk.sounding_of(day) is some(left) {
       desk.day == day and desk.sounding == left
     }
-    :open_own(readings) =>
-      desk.day is none and desk.sounding.morning == readings and desk.sounding.unmixed == readings
     :undo => identical(desk, undone(old desk, old history))
     :redo => identical(desk, redone(old desk, old history))
-  }
-
-  // A high is taken as far as its range allows.
-  claim if self is :set_high(high) {
-    unmixed = desk.sounding.unmixed
-    desk.sounding.high() == max(unmixed.levels[0].temperature, min(high, warmest_high(unmixed)))
-  }
-
-  // An adjustment gives her new unmixed readings, unless it changes none of those that are shown.
-  claim if self is :adjust(shown) {
-    if shown == old desk.sounding.afternoon().readings {
-      desk.sounding == old desk.sounding
-    } else {
-      desk.sounding.unmixed == shown and desk.sounding.afternoon_high is none
-    }
-  }
-
-  claim if self is :restore | :open_own(_) {
-    desk.sounding.afternoon().readings == desk.sounding.morning
   }
 
   // Undo brings back the whole desk from before a change, and redo the one from before an undo.
@@ -85,6 +84,13 @@ pub fn Change.apply(self, edit desk: Desk, edit history: History) {
     :undo => history.undo(edit desk)
     :redo => history.redo(edit desk)
   }
+}
+
+// Whether a day has this morning, and shows it with nothing adjusted or mixed.
+spec fn is_morning(sounding: Sounding, morning: Profile) -> Bool {
+  sounding.morning == morning
+    and sounding.unmixed == morning
+    and sounding.afternoon().readings == morning
 }
 
 // The open day as it would be after this change.

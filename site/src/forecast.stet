@@ -20,16 +20,14 @@ pub data Forecast {
 }
 
 pub fn Forecast.new(profile: Profile) -> Forecast {
-  // If the parcel is still warmer than the highest reading when it gets there, the top is unknown.
-  claim result.path.last() is some(last) and last.height == profile.highest().height
-  claim if result.path.last() is some(last)
-      and last.temperature > to_float(profile.highest().temperature) {
-    result.cloud_top == :unknown
-  }
+  // The parcel is buoyant at the top if it's warmer than the highest reading when it gets there.
+  spec highest = profile.levels[profile.levels.size - 1]
+  claim result.path.last() is some(last)
+    and last.height == highest.height
+    and result.is_buoyant_at_top() == (last.temperature > to_float(highest.temperature))
 
-  claim result.is_buoyant_at_top()
-    == (result.path.last() is some(last)
-      and last.temperature > to_float(profile.levels[profile.levels.size - 1].temperature))
+  // While it's buoyant there, the cloud top is unknown.
+  claim if result.is_buoyant_at_top() { result.cloud_top == :unknown }
 
   // Otherwise a cloud that settles has its top reported.
   claim if not result.is_buoyant_at_top() and result.fate is :cloud(_, top) | :towers(_, top) {

@@ -136,15 +136,12 @@ pub fn Profile.move(edit self, index: Size, height: Int) {
 // Lifts or sinks the inner levels. Each stops at the same limits as it would if it were dragged.
 pub fn Profile.shift(edit self, shift: Shift) {
   spec before = old @levels
+  spec had_room = old @has_room_to(shift)
   claim @levels.size == before.size and @elevation == old @elevation
   claim @surface() == old @surface() and @highest() == old @highest()
   claim every i in 1..before.size - 1 { is_shifted(before[i], @levels, i, shift) }
-
-  // No level goes the wrong way or too far, and they all go the whole way if there's room.
   claim every i in 1..before.size - 1 {
-    rise = @levels[i].height - before[i].height
-    distance = if shift == :lift { rise } else { -rise }
-    0 <= distance <= 100 and (distance == 100 or not old @has_room_to(shift))
+    went_right_distance(before[i], @levels[i], shift, had_room)
   }
 
   claim never panics
@@ -153,11 +150,8 @@ pub fn Profile.shift(edit self, shift: Shift) {
   for step in 1..last {
     invariant every i in 0..=last {
       if 0 < i < last and (if shift == :lift { last - i } else { i }) < step {
-        rise = @levels[i].height - before[i].height
-        distance = if shift == :lift { rise } else { -rise }
         is_shifted(before[i], @levels, i, shift)
-          and 0 <= distance <= 100
-          and (distance == 100 or not old @has_room_to(shift))
+          and went_right_distance(before[i], @levels[i], shift, had_room)
       } else {
         @levels[i] == before[i]
       }
@@ -183,6 +177,12 @@ spec fn is_shifted(was: Level, levels: [Level], index: Int, shift: Shift) -> Boo
       and now.temperature.units == min(was.temperature.units + 10, 600)
       and now.dew_point.units == min(was.dew_point.units + 2, 600)
   }
+}
+
+// No level goes the wrong way or too far, and they all go the whole way if there's room.
+spec fn went_right_distance(was: Level, now: Level, shift: Shift, had_room: Bool) -> Bool {
+  distance = if shift == :lift { now.height - was.height } else { was.height - now.height }
+  0 <= distance <= 100 and (distance == 100 or not had_room)
 }
 
 fn within_limits(degrees: Degrees) -> Temperature { max(coldest, min(degrees, hottest)) }

@@ -60,7 +60,7 @@ pub fn Sounding.adjust(edit self, shown: Profile) {
 }
 
 pub fn Sounding.restore(edit self) {
-  claim identical(@unmixed, old @morning) and identical(@morning, old @morning)
+  claim identical(@unmixed, old @morning)
   claim @afternoon_high is none and @afternoon().readings == @morning
 
   @unmixed = @morning
