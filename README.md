@@ -1,144 +1,158 @@
 # Weather Balloon Profile
 
-Adjust a morning's balloon readings, and see whether a bubble of surface air stalls, makes a cloud or keeps climbing. The chart shades where the bubble is warmer or colder than its surroundings, and the sky beside it shows the cloud. The page reports the cloud's base and top, the rising energy (CAPE), the lid's strength (CIN) and the surface warmth and the afternoon high that are needed to break through.
+A morning's balloon readings are stale by afternoon. This page lets a forecaster adjust them, and see whether a bubble of surface air stalls, makes a cloud or keeps climbing. It reports the cloud's base and top, the rising energy (CAPE), the strength of any lid of warm air (CIN), and how warm it must get for the bubble to break through. There's no server, and your work is kept in the browser.
 
-- **Drag a dot** to change a temperature or a dew point, or a grip to move a level. The arrow keys work too, with Shift for larger steps. Escape abandons a drag, and Ctrl+Z undoes.
-- **Draw** a curve with one stroke up the chart, or type exact values in the table, where levels can also be added and removed.
-- **Set the afternoon high,** by its slider or its field, to mix the lowest air as sunshine would.
-- **Lift or sink the air aloft** by 100 m a press, as a front or high pressure would.
-- **Release a bubble** to watch it rise, and **Restore morning** to start again.
-- **Choose** one of six invented days, or import your own heights, temperatures and dew points. Your work is kept in the browser.
+## Try it
 
-It's written in Stet, whose pages are experimental, and has only been tried in Chromium. There's no server.
+You need Stet, and Node 22.15 or later. Stet's pages are experimental, and this one has only been tried in Chromium. Run this in the project's folder, and open the address that it prints:
 
-    stet run --watch    # serves the page, with Node 22.15 or later
-    stet test           # the page tests need Chromium
-    stet prove
-    stet release        # writes the site to site/dist
+    stet run --watch
 
-## The rules
+1. Click **Import**, paste these lines, and click **Use these**. Each is a *level*: a height above the sea in meters, then a temperature and a dew point in °C.
 
-- **A bubble starts with 12.5 J/kg,** which is 5 m/s. It spends that where it's cold, and gains more only where it's a warm cloud.
-- **A warm layer of cloud with less than 1 J/kg is slight.** It's still shaded, and the bubble still gains its energy. But it counts for nothing in the rising energy, the lid, where the bubble was last warm, or how far it would reach past the lid.
-- **A cloud that settles ends where the bubble was last warm.** If it never was, it ends where its energy runs out. A top can still jump where a layer passes 1 J/kg, or where the bubble just clears a lid.
-- **A cloud towers only if the bubble was last warm at least 3 km above its base.** One that just coasts that far makes a cloud, then stalls.
-- **A bubble has broken through** if its cloud towers, or if it gets to the highest reading with energy left, however low that is. If it's no longer buoyant there, and its cloud towers, its top is where it was last warm. Any other bubble that gets there has an unknown top.
-- **The top is unknown whenever the parcel is buoyant at the highest reading,** however slightly, and even over a lid. The verdict still says where the bubble stalls, and the sky draws its cloud that far, under a question mark.
-- **The lid's strength** is all the cold air below the warm layer that has the most rising energy. So Fair weather's is 0 J/kg, though its cloud is capped.
-- **Moisture aloft only affects the bubble through an afternoon's mixing,** which changes the ground's dew point. The parcel itself never mixes, and there's no virtual temperature correction, so the shading is exactly the gap between two curves. Tools that make that correction usually report somewhat more energy.
-- **A heading is a line with no digits above an import's first reading.** It's refused if one of its words is ft, feet, km, F, degF or Fahrenheit, or else NaN, and is otherwise skipped. A word is a whole run of the letters a to z, in either case. Other names for units, such as kft or TempF, aren't noticed, and "Fécamp" is refused for its F.
-- **An imported height may have decimals if they're all zeros,** as in 350.0. Any other fraction is refused, and nothing is rounded. The table's field for a height takes no decimals.
-- **Where two dots overlap,** a drag to the right takes the temperature, and one to the left takes the dew point.
+   ```
+   200,24,18
+   1000,19,15
+   1800,17,6
+   5200,-10,-20
+   11200,-52,-62
+   14200,-58,-75
+   ```
 
-### Entries and presses
+2. Read the verdict beside the chart. It says "It stalls in clear air", and the afternoon high to break through is 33.0 °C.
+3. Type `33` as the **Afternoon high**, and press Enter. The air is now "Mixed up to 1,773 m", and the verdict is "It keeps climbing", with a cloud from 2,310 m to 11,210 m above the ground.
+4. Click **Restore morning**. The imported readings come back, and the bubble stalls again.
 
-- **A control stays with its level** as a high, an undo or another edit adds, removes or moves levels, and so does the focus. A mixed layer's added top is a new level for each high.
-- **A press acts on the level that she saw under it,** even if it also ends an entry that moves things. It does nothing if that level has gone, or if its button has moved from under her.
-- **Touching a slider, or starting a drag or a stroke, first ends any entry** as Enter would, by finger as by mouse. So the two are made in her order, and are two steps to undo. Scrolling from anywhere else leaves her typing alone.
+You can also choose one of six invented days. To adjust a day by hand, drag a dot or a level's grip, draw a curve with one stroke, or use the table. The arrow keys move dots and grips too, with Shift for larger steps. Escape abandons a drag, and Ctrl+Z undoes. **Release a bubble** shows it rising.
+
+## The rules, and which are proved
+
+A proved rule holds for every input, but the proofs leave three things to the tests:
+
+- **They don't cover the controls or the screen.** They start from a change, such as "set this level to 8.0 °C". That a control asks for the right change, and that the page saves it, keeps it for undo and draws it, is only tested.
+- **They take the physics as given,** including the bubble's temperature and energy, the mixed dew points and a cloud's heights. So "breaks through" means by the page's own sums.
+- **They cover one change at a time.** Several undos, a reload and another tab's work are only tested, unless a rule names them.
+
+### The readings
+
+These rules are proved:
+
+- The dew point never exceeds the temperature. A raised dew point stops there, and a lowered temperature takes the dew point with it.
+- Levels stay in strict height order. Changing, moving, adding or removing one leaves the others alone.
+- Restoring brings back the morning exactly, and drops any mixing. A sample's morning is always its own, even after many undos, a reload or another tab's work.
+- No adjustment, high, restoring or change of day alters any day's morning, and work on one day alters no other.
+- One undo exactly takes back the last change, if that changed anything, and a redo straight afterward takes back the undo.
+- Only readings that the import accepted are imported.
+
+These are only tested:
+
+- An import takes good readings exactly, and refuses a bad line by its number without touching your work or its undo history. A height's decimals must all be zeros, as in 350.0. The table's field for a height takes none.
+- A line with no digits above the first reading is a heading. It's refused if it has the word ft, feet, km, F, degF or Fahrenheit, or else NaN, and is otherwise skipped. A word is a whole run of the letters a to z in either case, so kft and TempF pass, but "Fécamp" doesn't.
+
+### The bubble
+
+A bubble starts with 12.5 J/kg, which is 5 m/s. It spends that where it's colder than the air, and gains more only where it's a warm cloud. A warm layer of cloud with under 1 J/kg is *slight*. It's shaded and the bubble gains its energy, but it doesn't count toward the rising energy, the lid, where the bubble was last warm or how far it would reach. A bubble has *broken through* if its cloud towers, or if it gets to the highest reading with energy left.
+
+These rules are proved:
+
+- A cloud that settles ends where the bubble was last warm, if it ever was. It *towers* just when that's at least 3 km above its base.
+- If the bubble would be warmer than the air at the highest reading, however slightly and even over a lid, the top reads "Unknown". Its note gives no height, and a tower's verdict says only where the bubble stops. Otherwise a settled cloud's top is reported, and lies within the readings before it's rounded.
+- The rising energy begins "At least" just when the top is unknown, even if it's 0.
+- The headline says that a bubble stalls only if it runs out of energy within the readings, and one that runs out never climbs out of them.
+- A lid is given just when a warm layer of cloud is more than slight, and any height "past the lid" is the top of such a layer. Finding the layers is only tested.
+- For a bubble that stalls, the *surface warmth* is the first warmer tenth of a degree that breaks through, if there's one up to 60 °C. It's called reached just when the bubble is through, and every tenth from there to the present temperature then breaks through. It's never below the dew point, and unless it's there, a tenth less stalls.
+- Working out a forecast, a mixing or the high to break through never crashes or loops forever.
+
+These are only tested:
+
+- A cloud that was never warm ends where its energy runs out.
+- A bubble that gets to the highest reading has an unknown top, unless it's no longer warm there and its cloud towers. That cloud settles.
+- If a lid stops the bubble while the top is unknown, the verdict says where, and the sky draws any cloud that far, under a question mark.
+- The lid's strength is all the cold air below the warm layer with the most rising energy. So Fair weather's is 0 J/kg, though its cloud is capped.
+- The bubble never mixes, so moisture aloft only matters once an afternoon mixes it down. There's no virtual temperature correction, so the shading is exactly the gap between two curves, and other tools usually report more energy.
 
 ### The afternoon
 
-Sunshine stirs the lowest air, and mixes its moisture. The afternoon high does that to the *unmixed readings*, which are the morning's with any adjustments by hand.
+Sunshine stirs the lowest air. The afternoon high does that to the *unmixed readings*, which are the morning's with any adjustments by hand. A line starts at the high and cools by 9.8° a kilometer, and the mixed layer ends where that meets them.
 
-- **The layer.** A line starts at the high, and cools by 9.8° a kilometer. The layer's top is the first whole meter at which that line is no warmer than the unmixed temperature curve. A level is added there, on that curve, unless there is one. With 200 levels, the top is the next reading up instead. Levels below the top take the line's temperature. Both are rounded to the nearest tenth, with halves going up.
-- **Its moisture** is the mixing ratio of the unmixed dew point curve, averaged by height from the ground to the top. Each level of the layer, the top included, takes that average's dew point at its own pressure, but no more than its temperature and no less than -120 °C. The pressures are the unmixed readings'. A dew point above the boiling point at its height has no mixing ratio, and saturates the layer.
-- **The range** starts at the unmixed ground temperature, which mixes nothing. It ends at 60 °C, or at the warmest high whose top is within the readings. A high that's typed outside it stops at the end, and the page says why.
-- **Each high starts from the unmixed readings again.** A day keeps both through undo, a change of day and a reload. Restore morning drops the mixing.
-- **Any other adjustment of a mixed afternoon makes the result her new unmixed readings,** even by a surface slider. The page shows that while she's still dragging. One that ends with no reading changed leaves the mixing alone.
-- **The afternoon high to break through** is the coolest in the range at which the bubble does. If none does, it's "Over 60.0 °C" when the range gets that far, and otherwise "Unknown". Its note is "No warming needed" if the unmixed bubble is through, and otherwise always "With the lowest air mixed".
-- **The two warmths differ.** The surface warmth heats only the ground of the readings that are shown, so the bubble keeps all of its moisture. The afternoon high also mixes in the air above, which is usually drier, so the cloud starts higher and more warmth is needed. Loaded gun needs 33.6 °C at the surface alone, but a high of 36.4 °C.
+These rules are proved:
+
+- Each high starts from the unmixed readings, so highs never pile up.
+- A high stops at the ends of its range. That runs from the unmixed ground temperature, which mixes nothing, to the warmest high whose line meets the readings, or to 60 °C if that comes first.
+- Each level below the layer's top takes the line's temperature, to the nearest tenth, with halves going up. Mixing never cools, moves or removes a reading, changes none above the top, and adds no level but the top.
+- An adjustment by hand makes its result the new unmixed readings. If it changes no reading, the mixing stays.
+- The *high to break through* is the coolest in the range at which the bubble does, and needs no warming just when the unmixed bubble is through. If there's none, it's over 60 °C when the range gets that far, and otherwise unknown.
+
+These are only tested:
+
+- The top is the first whole meter at which the line is no warmer than the unmixed curve. A level is added there, on that curve and rounded in the same way, unless there is one. With 200 levels, the top is the next reading up.
+- The layer's moisture is the unmixed mixing ratio, averaged by height up to the top. Each level, the top included, takes that average's dew point at its own unmixed pressure, kept between -120 °C and its temperature. A dew point above the boiling point saturates the layer.
+- A day keeps its high and its unmixed readings through undo, a change of day and a reload.
+- The page says why a typed high stopped. A drag, even of a surface slider, shows as it goes that it will end the mixing.
+- The high to break through is sought from the unmixed readings. Its note is "No warming needed", or else always "With the lowest air mixed".
+- That high is usually above the surface warmth, which heats only the ground of the shown readings and mixes in no drier air. Loaded gun needs 33.6 °C at the surface, but a high of 36.4 °C.
 
 ### Lifting and sinking
 
-"Lift 100 m" raises every level between the ground and the highest reading by 100 m, and takes 1.0° from its temperature and 0.2° from its dew point. "Sink 100 m" does the opposite. These are the rates for clear air, and they're used even where it's saturated.
+These rules are proved:
 
-- **A press is an adjustment by hand** of the readings that are shown, and one step to undo. It never changes the ground's reading or the highest one, and never adds or removes a level.
-- **Degrees stop at -120 and 60 °C, and a dew point stops at its temperature.** So a lift takes more than 0.2° from the dew point of air that it saturates.
-- **A level with no room stops a meter short** of the ground, the highest reading or a level that has stopped, as it does in a drag. Its degrees still change in full, and the other levels still move 100 m. A note by the buttons says when there's no room. It isn't a toast, which could cover them on a phone.
-- **The opposite button only reverses a press that met none of those limits.** Undo always does.
-- **A button is disabled if it would change nothing.** That's when only two levels are shown, or when every height and degree is at its limit.
+- A lift raises each level between the ground and the highest reading by 100 m, and takes 1.0° from its temperature and 0.2° from its dew point. A sink does the opposite. These are clear air's rates, even where it's saturated. Neither changes those two ends, or adds or removes a level.
+- Degrees stop at -120 and 60 °C, and a dew point at its temperature. A level with no room stops a meter short of the next, but its degrees change in full, and the others still move 100 m.
 
-## What's proved and what's tested
+These are only tested:
 
-The rules below are proved for every input. They share three gaps, which are only tested:
+- A press is one adjustment by hand. Undo always reverses it, but the opposite button only does if it met no limit.
+- A button is disabled if it would change nothing, as with two levels. A note beside it says when there's no room, since a toast could cover it on a phone.
 
-- **The controls and the screen.** The proofs start from a change, such as "set this level to 8.0 °C". They don't show that a control asks for the right change to the right level, that the page saves the result and keeps it for undo, or that it draws the right readings and words.
-- **The physics.** The proofs take as given the parcel's temperature, the energy that it gains or spends, the mixed dew points, and the heights of a cloud's base and top. So "breaks through" means by the page's own sums.
-- **Longer histories.** Several undos in a row, a reload and another tab's work are only tested, except where a rule names them.
+### The controls
 
-### Proved of the readings
+It's proved that levels never share an id, and that a high never passes one to a level at another height. These rules are only tested:
 
-These are in profile.stet, sounding.stet, roster.stet, desk.stet and change.stet, and the last is in app.stet.
+- A control and the focus stay with their level as levels are added, removed or moved. A mixed layer's added top is a new level for each high.
+- A press acts on the level that you saw under it, even if it ends an entry that moves things. It does nothing if that level has gone, or its button has moved away.
+- Touching a slider, or starting a drag or a stroke, first ends any entry as Enter would, so they're two steps to undo. Scrolling from elsewhere leaves your typing alone.
+- Where two dots overlap, a drag to the right takes the temperature, and one to the left takes the dew point.
+- Tabs share their work, so a change in one drops the others' undo history, drags and half-typed entries. A tab that has missed a save catches up at its next change, and says that the change wasn't made.
 
-- **The dew point never exceeds the temperature.** A dew point that's raised stops there, and a temperature that's lowered takes the dew point with it.
-- **Levels stay in strict height order.** Changing, moving, adding or removing one leaves the others alone.
-- **Lifting and sinking never change the ground's reading or the highest one, and never add or remove a level.** Every other level's height and degrees change as "Lifting and sinking" says, and none goes the wrong way or more than 100 m.
-- **Restoring brings back the open day's morning readings exactly,** and drops the mixing. A sample's morning is always the sample's own, even after many undos, a reload or another tab's work.
-- **No adjustment, high, restoring or change of day alters any day's morning readings,** and work on one day alters no other.
-- **One undo takes back the last change exactly,** if that changed anything. This includes a lift or a sink, and brings back any mixing. A redo straight afterward takes back the undo.
-- **The ids that the controls go by are never shared, and a high never passes one to a level at another height.** That an id follows a level that's moved, and that each control uses its own level's, are only tested.
-- **Only readings that the import accepted are imported.** Which text it accepts, and that it reads the numbers correctly, is only tested. So is that a refusal leaves your work and its undo history alone.
+### Other checks
 
-### Proved of the forecast
+The compiler checks that the page only saves through `saved.make`, and that only the import dialog calls `saved.open_own`. That the rest of saved.stet never asks for an import is only tested.
 
-These are in forecast.stet, fate.stet, layers.stet, breakthrough.stet and wording.stet.
+Saved work is checked each time that it's read from the browser's local storage, under `desk`. If a profile, a high or a sample's morning breaks its rule, none of it is loaded, and the page warns you. The next change replaces it, and leaves a copy under `desk.unread`.
 
-- **If the parcel is warmer than the highest reading when it's lifted there, the cloud top reads "Unknown",** and its note gives no height. If a lid stops a deep cloud lower down, the verdict says only where the bubble stops.
-- **Otherwise, a cloud that settles has its top reported.** Before it's rounded, that's never above the highest reading.
-- **A cloud that settles ends at the top of the last warm layer with at least 1 J/kg that the bubble got through, if there's one.** It towers only if there is, and just when that's at least 3 km above its base. That one with no such layer ends where its energy runs out is only tested.
-- **A lid is given just when a warm layer of cloud has at least 1 J/kg,** and any height that it would reach past the lid is the top of such a layer. Splitting the path into layers, and leaving the slight ones out of the rising energy, are only tested.
-- **The rising energy begins "At least" just when the cloud top reads "Unknown",** even if it's 0.
-- **The verdict's headline never says that a bubble stalls unless it runs out of energy within the readings.** One that runs out is never taken to climb out of them. Whether a bubble that gets to the highest reading cold is given a top is only tested.
-- **The surface warmth is called reached just when the bubble breaks through.** It then breaks through at every tenth of a degree from that warmth up to the present temperature. The warmth is never below the dew point, and unless it's at the dew point, a tenth less stalls.
-- **For a bubble that stalls, the surface warmth is the first warmer tenth that breaks through,** if there's one up to 60 °C.
-- **Working out a forecast never crashes or loops forever,** whatever the readings. Nor does mixing them, or finding their high to break through. Drawing the result is only tested.
+### How the numbers are tested
 
-### Proved of the afternoon
+Nothing has been compared with real weather, or with an operational tool.
 
-These are in sounding.stet, change.stet, mixing.stet and breakthrough.stet.
-
-- **Highs never pile up.** Setting one leaves the unmixed readings alone, and gives the same day whichever high came before. The lowest high gives the unmixed readings exactly.
-- **A high stops at the ends of its range.** That runs from the unmixed ground temperature up to the warmest high whose line still meets the readings, or to 60 °C if that comes first.
-- **Mixing never lowers a reading's temperature, never moves or removes a reading, and changes none above the layer's top.** It adds no level but the top. The ground takes the high, and each level below the top takes the line's temperature, to the nearest tenth. That the top itself has the right height and temperature is only tested.
-- **An adjustment by hand makes its result the unmixed readings.** If it changes none of the readings that are shown, it leaves the mixing alone.
-- **The high to break through is the coolest in the range at which the bubble does.** It needs no warming just when the unmixed bubble is through. If no high is found, none in the range breaks through, and that counts as over 60 °C just when the range gets that far. That the search is given the unmixed readings is only tested.
-
-### Checked in other ways
-
-The compiler checks that the page saves through just one function, `saved.make` (app.stet), and that only the import dialog calls `saved.open_own` (package.stet). That the rest of saved.stet never asks for an import is only tested.
-
-Saved work is checked at run time, as it's read. If a profile breaks a rule, a high is outside its range, or a sample's morning isn't that sample's, none of it is loaded. The page warns of that, and the next change replaces it, leaving a copy in the browser's storage under `desk.unread`.
-
-### Only tested
-
-- **The physics,** including the rising energy and the lid's strength. Nothing has been compared with real weather, or with an operational tool.
-  - Every figure is compared with a slow model that solves the same equations a meter at a time, on the samples and on generated days (physics.tests). The cloud and the energies are compared on their mixed afternoons too. The cloud base agrees to 1 m. The rest have to match a bubble within 0.005° of the model's, which is about 0.1% of a storm's rising energy. More is allowed where the air changes by several degrees in 100 m, since the page's steps are less exact there.
-  - Thirteen days are compared with reference/forecast.py, which uses other equations (forecast.tests). They agree to 1% in height and 0.3° in warmth. The page's rising energy is lower, by up to 4% on the samples and 5% on the rest, mostly because it uses the textbook rate for saturated air.
-  - The parcel is also checked against textbook rates and Bolton's equivalent potential temperature.
-- **The mixing's arithmetic.** It's compared with a slow model that tries each meter, on the samples and on generated readings (mixing.tests). The top and the temperatures agree exactly, and a dew point is within 0.07° of the model's unrounded one. The high to break through is checked against the slow model of the bubble (physics.tests).
-- **Runs of lifts and sinks** are compared with a plain model, on generated readings that may be crowded (profile.tests).
-- **Entries and presses.** Each of a level's controls is used by mouse, finger and keyboard as a high changes the levels (presses.tests). Each kind of slide follows each kind of unfinished entry (slides.tests). Touch is emulated in Chromium, and hasn't been tried on a real phone.
-- **All that the page shows and does,** including its figures, curves, shading and sky, interrupted drags, the undo keys, saving, two tabs at once and a tab that has missed a save.
-- **Importing.** Good readings are taken exactly, and a bad line or heading is refused by its number.
+- Every figure is compared with a slow model of the same equations, on the samples and on generated days (physics.tests). The cloud and the energies are compared on mixed afternoons too. The cloud base agrees to 1 m. The rest match a bubble within 0.005° of the model's, with more allowed where the air changes by several degrees in 100 m.
+- Thirteen days are compared with reference/forecast.py, which uses other equations. They agree to 1% in height and 0.3° in warmth, and the page's rising energy is up to 5% lower. The bubble is also checked against textbook rates and Bolton's formula.
+- Mixing, lifting and sinking have plain models too. They agree exactly, except that a mixed dew point may be 0.07° from the model's unrounded one.
 
 ## Limits
 
-A profile has 2 to 200 levels, up to 40 km above the ground, with temperatures in tenths of a degree from -120 to 60 °C. Its lowest and highest levels can't be moved or removed. Heights are above the ground on the page, and above the sea in files. The surface pressure is the standard one for the ground's elevation. There's room for one imported sounding at a time. Heights that are worked out are rounded to ten meters, which may show a cloud top up to 5 m above the highest reading.
-
-Finding the warmth takes a climb for each tenth of a degree between it and the present temperature, so dragging is slower when they're far apart. Finding the high to break through takes a mixing and a climb for each tenth too. It's repeated as readings are dragged, but not as the high slides. On a desktop that adds 1 to 10 ms to a move on the samples, with Winter fog the slowest, and about 0.4 s on the worst 200 levels that were tried.
-
-The table's "was" hints are left out where the longest wouldn't fit, as on a phone or in a window of 1,024 px.
-
-Undo goes back 200 steps, and each press of an arrow key is one. Tabs share one desk, so a change in one drops the others' undo history, drags and half-typed entries. A tab that has missed a save catches up at its next change, and says that the change wasn't made. Saved work stays in the browser's local storage, under `desk`, and later versions of the page must still load it. A browser that's killed can lose its last minute of saves there.
+- A profile has 2 to 200 levels, up to 40 km above the ground, in tenths of a degree from -120 to 60 °C. Its lowest and highest levels can't be moved or removed. The surface pressure is the standard one for the ground's elevation.
+- Heights are above the ground on the page, and above the sea in files. Those that are worked out are rounded to ten meters, which may show a top up to 5 m above the highest reading. A top can jump where a layer passes 1 J/kg, or the bubble just clears a lid.
+- Readings that end inside the lid give figures that look complete, and very short readings break through.
+- A file that isn't UTF-8 is refused, and the dialog keeps its earlier text. A file whose lines end in a bare carriage return is refused too.
+- A first row such as `NA,NA,NA` or `,,` is skipped as a heading. So is a heading that names another quantity, such as dew point depression.
+- A second import replaces the first for good, once the page is reloaded.
+- Undo goes back 200 steps, and each press of an arrow key is one. A browser that's killed can lose its last minute of saves.
+- The warmth and the high to break through are found by trying each tenth of a degree, so dragging is slower when they're far off. The high adds 1 to 10 ms to a move on the samples, and added about 0.4 s on the worst 200 levels that were tried.
+- The table's "was" hints are left out where the longest wouldn't fit, as on a phone or at 1,024 px.
+- Touch has only been emulated, and not tried on a real phone.
 
 ## The code
 
-It's in site/src. The rules are in files with no vars or views: profile, sounding and desk hold the readings, roster says which level is which, and change has all that can be done to them; air, mixing, parcel, layers, fate, breakthrough and forecast do the physics; and frame, handle and gesture do the chart's geometry. saved.stet makes and saves those changes, and the views start at app.stet.
+    stet test       # the page tests need Chromium
+    stet prove
+    stet release    # writes the site to site/dist
 
-Changing a sample's readings would make saved work unreadable, so `stet check` stops that. Add a new sample instead. The same goes for narrowing the high's range.
+It's all in site/src, where the views start at app.stet.
 
-The page uses Stet's look, data table, undo, dialog, file button, toasts, tooltips, shortcuts and icons. It leaves out:
+- The rules and their claims are in files with no vars or views. profile, sounding, desk and change hold the readings, and roster gives each level its id. air, mixing, parcel, layers, fate, breakthrough and forecast do the physics, and wording puts it into words. frame, handle and gesture do the chart's geometry.
+- saved.stet makes each change, and slot.stet stores it and follows other tabs. dragging.stet and sliding.stet give preview.stet a draft until they end, and shown.stet is the saved day with that draft applied. pressing.stet puts an entry and a press in order.
+- The tests share helpers.tests for readings, and screen.tests for the page.
 
-- the data table's grid, which refuses an entry that breaks a rule, where this page stops it at the limit as a drag does;
-- extra/zoomable, since a drag on the chart edits it and can't also pan it;
-- extra/panes, since the chart and the sky are one picture.
+Later versions must still load saved work. Changing a sample's readings or narrowing the high's range would break that, so `stet check` stops both. Add a new sample instead.
+
+The page uses Stet's look, data table, undo, dialog, file button, toasts, tooltips, shortcuts and icons. It leaves out the data table's grid, which refuses an entry that this page stops at its limit. It leaves out extra/zoomable, since a drag edits the chart, and extra/panes, since the chart and the sky are one picture.

@@ -1,7 +1,28 @@
 import test_tabs { BrowserTab, css, open_tab }
-import ./screen { enter_high, figure, headline, import_readings, mixed_depth }
+import ./screen { enter_high, figure, headline, import_readings, mixed_depth, rows }
 
 with test_tabs
+
+test "README.md's example runs as it's shown" {
+  tab = open_tab("/")
+  import_readings(tab, """
+    200,24,18
+    1000,19,15
+    1800,17,6
+    5200,-10,-20
+    11200,-52,-62
+    14200,-58,-75
+    """)
+  morning = rows(tab)
+  expect headline(tab) == "It stalls in clear air" and figure(tab, "high") == "33.0 °C"
+
+  enter_high(tab, "33")
+  expect mixed_depth(tab) == "Mixed up to 1,773 m" and headline(tab) == "It keeps climbing"
+  expect figure(tab, "cloud_base") == "2,310 m" and figure(tab, "cloud_top") == "11,210 m"
+
+  tab.click("Restore morning")
+  expect rows(tab) == morning and headline(tab) == "It stalls in clear air"
+}
 
 test "the page fits a phone" {
   tab = open_tab("/")

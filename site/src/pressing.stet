@@ -1,5 +1,4 @@
-// The order of an entry and a press, when she starts a drag or a slide with typing still in a
-// field:
+// The order of an entry and a press, when she starts to drag or slide with typing still in a field:
 //
 // 1. The press chooses its handle from the picture that she saw.
 // 2. The entry is made, as if she had pressed Enter. That may move, add or remove levels.
